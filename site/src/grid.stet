@@ -1,0 +1,138 @@
+// The squared plane that the cloth and the table share, and the ways to lay one on the other.
+import json { Json }
+
+// A square of the grid, or the corner at its top left. The y axis points down.
+pub data Cell { x: Int, y: Int }
+pub Cell is Json
+
+pub fn Cell.plus(self, other: Cell) -> Cell { Cell { x: @x + other.x, y: @y + other.y } }
+pub fn Cell.minus(self, other: Cell) -> Cell { Cell { x: @x - other.x, y: @y - other.y } }
+
+pub fn Cell.right(self) -> Cell { Cell { x: @x + 1, y: @y } }
+pub fn Cell.left(self) -> Cell { Cell { x: @x - 1, y: @y } }
+pub fn Cell.below(self) -> Cell { Cell { x: @x, y: @y + 1 } }
+pub fn Cell.above(self) -> Cell { Cell { x: @x, y: @y - 1 } }
+
+pub fn Cell.neighbors(self) -> List<Cell> { [@right(), @below(), @left(), @above()] }
+
+// Whether two cells share a side.
+pub fn Cell.touches(self, other: Cell) -> Bool {
+  claim result == ((@x - other.x).abs() + (@y - other.y).abs() == 1)
+
+  other == @right() or other == @below() or other == @left() or other == @above()
+}
+
+// The side that two cells share. The first is the one on the left, or on top.
+pub data Edge { first: Cell, second: Cell }
+pub Edge is Json
+
+pub fn Edge.between(a: Cell, b: Cell) -> Edge {
+  if a.x + a.y <= b.x + b.y { Edge { first: a, second: b } } else { Edge { first: b, second: a } }
+}
+
+// How far a piece has been turned clockwise. There's no case for turning it over.
+pub type Turn = upright | quarter | half | three_quarters
+pub Turn is Json
+
+pub table Turn.next(self) -> Turn {
+  :upright        => :quarter
+  :quarter        => :half
+  :half           => :three_quarters
+  :three_quarters => :upright
+}
+
+pub table Turn.opposite(self) -> Turn {
+  :upright        => :upright
+  :quarter        => :three_quarters
+  :half           => :half
+  :three_quarters => :quarter
+}
+
+pub fn Turn.apply(self, cell: Cell) -> Cell {
+  match self {
+    :upright => cell
+    :quarter => Cell { x: -cell.y, y: cell.x }
+    :half => Cell { x: -cell.x, y: -cell.y }
+    :three_quarters => Cell { x: cell.y, y: -cell.x }
+  }
+}
+
+// How a piece lies: it's turned about the cloth's first cell, and then slid across the table.
+pub data Placement { turn: Turn = :upright, shift: Cell = Cell { x: 0, y: 0 } }
+pub Placement is Json
+
+// The placement with this turn that puts a cell of the cloth on a square of the table.
+pub fn Placement.putting(cell: Cell, square: Cell, turn: Turn) -> Placement {
+  claim result.turn == turn and result.square_of(cell) == square
+
+  Placement { turn, shift: square.minus(turn.apply(cell)) }
+}
+
+// The square of the table that a cell of the cloth lies on.
+pub fn Placement.square_of(self, cell: Cell) -> Cell { @turn.apply(cell).plus(@shift) }
+
+// The cell that would lie on a square, if the cloth reached that far.
+pub fn Placement.cell_at(self, square: Cell) -> Cell {
+  claim @square_of(result) == square
+
+  @turn.opposite().apply(square.minus(@shift))
+}
+
+// This is positive if the way from a to b to c bends clockwise. A mirror image changes its sign.
+spec fn bend(a: Cell, b: Cell, c: Cell) -> Int {
+  (b.x - a.x) * (c.y - a.y) - (b.y - a.y) * (c.x - a.x)
+}
+
+// However a piece is laid, it keeps its shape and stays face up.
+pub proof fn stays_whole_and_face_up(placement: Placement, a: Cell, b: Cell, c: Cell) {
+  claim (placement.square_of(a) == placement.square_of(b)) == (a == b)
+  claim placement.square_of(a).touches(placement.square_of(b)) == a.touches(b)
+  claim bend(placement.square_of(a), placement.square_of(b), placement.square_of(c))
+    == bend(a, b, c)
+}
+
+// A rectangle of cells, from `first` up to and including `last`.
+pub data Area { first: Cell, last: Cell }
+
+pub fn Area.of_size(width: Int, height: Int) -> Area {
+  Area { first: Cell { x: 0, y: 0 }, last: Cell { x: width - 1, y: height - 1 } }
+}
+
+// The smallest area that holds all of the cells. If there are none, it's empty.
+pub fn Area.around(cells: [Cell]) -> Area {
+  var area = Area.of_size(0, 0)
+  for index, cell in cells {
+    if index == 0 { area = Area { first: cell, last: cell } }
+    area.first = Cell { x: min(area.first.x, cell.x), y: min(area.first.y, cell.y) }
+    area.last = Cell { x: max(area.last.x, cell.x), y: max(area.last.y, cell.y) }
+  }
+
+  area
+}
+
+pub fn Area.width(self) -> Int { @last.x - @first.x + 1 }
+pub fn Area.height(self) -> Int { @last.y - @first.y + 1 }
+
+pub fn Area.has(self, cell: Cell) -> Bool {
+  @first.x <= cell.x <= @last.x and @first.y <= cell.y <= @last.y
+}
+
+// The cells in reading order.
+pub fn Area.cells(self) -> List<Cell> {
+  claim every cell: Cell { result.has(cell) == @has(cell) }
+
+  var cells = List<Cell>()
+  for y in @first.y..@last.y + 1 {
+    invariant every cell: Cell { cells.has(cell) == (@has(cell) and cell.y < y) }
+
+    for x in @first.x..@last.x + 1 {
+      invariant every cell: Cell {
+        cells.has(cell) == (@has(cell) and (cell.y < y or (cell.y == y and cell.x < x)))
+      }
+
+      cells.push(Cell { x, y })
+    }
+  }
+
+  cells
+}
