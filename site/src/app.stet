@@ -1,4 +1,4 @@
-import ./grid
+import ./cloths
 
 var name = ""
 
