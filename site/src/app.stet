@@ -1,4 +1,5 @@
 import ./cloths
+import ./work
 
 var name = ""
 

@@ -13,21 +13,24 @@ pub fn Cell.left(self) -> Cell { Cell { x: @x - 1, y: @y } }
 pub fn Cell.below(self) -> Cell { Cell { x: @x, y: @y + 1 } }
 pub fn Cell.above(self) -> Cell { Cell { x: @x, y: @y - 1 } }
 
-pub fn Cell.neighbors(self) -> List<Cell> { [@right(), @below(), @left(), @above()] }
+pub fn Cell.neighbors(self) -> [Cell; 4] { [@right(), @below(), @left(), @above()] }
 
 // Whether two cells share a side.
 pub fn Cell.touches(self, other: Cell) -> Bool {
   claim result == ((@x - other.x).abs() + (@y - other.y).abs() == 1)
 
-  other == @right() or other == @below() or other == @left() or other == @above()
+  (@y == other.y and are_consecutive(@x, other.x))
+    or (@x == other.x and are_consecutive(@y, other.y))
 }
+
+fn are_consecutive(a: Int, b: Int) -> Bool { a != b and min(a, b) + 1 == max(a, b) }
 
 // The side that two cells share. The first is the one on the left, or on top.
 pub data Edge { first: Cell, second: Cell }
 pub Edge is Json
 
 pub fn Edge.between(a: Cell, b: Cell) -> Edge {
-  if a.x + a.y <= b.x + b.y { Edge { first: a, second: b } } else { Edge { first: b, second: a } }
+  if a.x < b.x or a.y < b.y { Edge { first: a, second: b } } else { Edge { first: b, second: a } }
 }
 
 // How far a piece has been turned clockwise. There's no case for turning it over.
