@@ -1,5 +1,6 @@
 import ./cloths
-import ./work
+import ./unbroken
+import ./rug
 
 var name = ""
 

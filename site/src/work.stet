@@ -40,6 +40,19 @@ pub spec fn Work.has_the_cloth_of(self, other: Work) -> Bool {
   every cell: Cell { @lay.has(cell) == other.lay.has(cell) }
 }
 
+// A cell of the cloth, and where it lies.
+pub data Patch { cell: Cell, placement: Placement, square: Cell }
+
+pub fn Work.patches(self) -> List<Patch> {
+  claim result.map(patch => patch.cell) == @lay.keys()
+  claim every patch in result {
+    @lay.get(patch.cell) == patch.placement
+      and patch.square == patch.placement.square_of(patch.cell)
+  }
+
+  @lay.map((cell, placement) => Patch { cell, placement, square: placement.square_of(cell) })
+}
+
 // Whether two cells are side by side in the cloth, with no cut between them.
 pub fn Work.joins(self, a: Cell, b: Cell) -> Bool {
   @lay.has(a) and @lay.has(b) and is_uncut(@cuts, a, b)

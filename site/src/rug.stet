@@ -1,0 +1,128 @@
+// Says how near the pieces are to being a rug. The rug's frame is the square of the table that
+// starts at 0, 0.
+import ./grid { Area, Cell, Edge, Placement }
+import ./sett { Match, Sett }
+import ./work { Patch, Work }
+
+// A line of the table where two cells meet that aren't joined, and so would have to be sewn.
+pub data Seam { line: Edge, verdict: Match }
+
+pub data Inspection {
+  bare: List<Cell>,     // Squares of the frame that have no cloth.
+  doubled: List<Cell>,  // Squares, anywhere, that have more than one layer.
+  outside: List<Cell>,  // Squares beyond the frame that have cloth.
+  seams: List<Seam>,
+}
+
+pub fn Inspection.is_perfect(self) -> Bool {
+  @bare.is_empty()
+    and @doubled.is_empty()
+    and @outside.is_empty()
+    and @seams.all(seam => seam.verdict == :perfect)
+}
+
+// The rules of the game, as the brief gives them.
+pub spec fn is_rug(patches: [Patch], side: Int, sett: Sett) -> Bool {
+  stays_in_frame(patches, side)
+    and covers_frame(patches, side)
+    and lies_flat(patches)
+    and matches_up(patches, sett)
+}
+
+spec fn is_in_frame(square: Cell, side: Int) -> Bool {
+  0 <= square.x < side and 0 <= square.y < side
+}
+
+spec fn stays_in_frame(patches: [Patch], side: Int) -> Bool {
+  every patch in patches { is_in_frame(patch.square, side) }
+}
+
+spec fn covers_frame(patches: [Patch], side: Int) -> Bool {
+  every square: Cell {
+    if is_in_frame(square, side) {
+      any patch in patches { patch.square == square }
+    }
+  }
+}
+
+spec fn lies_flat(patches: [Patch]) -> Bool {
+  every a in patches {
+    every b in patches { a == b or a.square != b.square }
+  }
+}
+
+spec fn matches_up(patches: [Patch], sett: Sett) -> Bool {
+  every a in patches {
+    every b in patches {
+      if a.square.touches(b.square) { sett.judge(a.placement, b.placement) == :perfect }
+    }
+  }
+}
+
+pub fn inspect(work: Work, side: Int, sett: Sett) -> Inspection {
+  claim result.is_perfect() == is_rug(work.patches(), side, sett)
+
+  patches = work.patches()
+  Inspection {
+    bare: bare_squares(patches, side),
+    doubled: doubled_squares(patches),
+    outside: squares_outside(patches, side),
+    seams: seams_between(patches, work, sett),
+  }
+}
+
+fn bare_squares(patches: [Patch], side: Int) -> List<Cell> {
+  claim result.is_empty() == covers_frame(patches, side)
+
+  Area.of_size(side, side)
+    .cells()
+    .filter(square => not patches.any(patch => patch.square == square))
+}
+
+fn doubled_squares(patches: [Patch]) -> List<Cell> {
+  claim result.is_empty() == lies_flat(patches)
+
+  patches.filter(a => patches.any(b => a.square == b.square and a != b)).map(patch => patch.square)
+}
+
+fn squares_outside(patches: [Patch], side: Int) -> List<Cell> {
+  claim result.is_empty() == stays_in_frame(patches, side)
+
+  frame = Area.of_size(side, side)
+  patches.filter(patch => not frame.has(patch.square)).map(patch => patch.square)
+}
+
+fn seams_between(patches: [Patch], work: Work, sett: Sett) -> List<Seam> {
+  proved require every patch in patches { work.lay.get(patch.cell) == patch.placement }
+  claim result.all(seam => seam.verdict == :perfect) == matches_up(patches, sett)
+
+  var seams = List<Seam>()
+  for i, a in patches {
+    invariant seams.all(seam => seam.verdict == :perfect) == every done in patches[..i] {
+      every b in patches { passes(done, b, sett) }
+    }
+
+    for j, b in patches {
+      invariant seams.all(seam => seam.verdict == :perfect)
+        == ((every done in patches[..i] {
+          every other in patches { passes(done, other, sett) }
+        }) and every other in patches[..j] { passes(a, other, sett) })
+
+      if comes_before(a.square, b.square) and not work.joins(a.cell, b.cell) {
+        seams.push(Seam {
+          line: Edge.between(a.square, b.square),
+          verdict: sett.judge(a.placement, b.placement),
+        })
+      }
+    }
+  }
+
+  seams
+}
+
+// Each pair of squares that touch is taken once, from the left or from above.
+fn comes_before(a: Cell, b: Cell) -> Bool { a.touches(b) and Edge.between(a, b).first == a }
+
+spec fn passes(a: Patch, b: Patch, sett: Sett) -> Bool {
+  if comes_before(a.square, b.square) { sett.judge(a.placement, b.placement) == :perfect }
+}
