@@ -1,6 +1,6 @@
 import ./cloths
 import ./unbroken
-import ./rug
+import ./puzzle
 
 var name = ""
 

@@ -1,0 +1,69 @@
+// A remnant, and a known way to make a rug of it.
+import ./cloths { Cloth }
+import ./grid { Area, Cell, Placement, Turn }
+import ./price
+import ./rug
+import ./sett { Sett }
+import ./sketch
+import ./work { Work }
+
+pub type Puzzle {
+  pub readonly sett: Sett,
+  pub readonly side: Int,
+  pub readonly solution: Work,
+  pub readonly target: Int,
+}
+  // The target is the number of pieces in a solution that keeps every rule.
+  claim rug.is_rug(@solution.patches(), @side, @sett)
+  claim @target == @solution.pieces().size
+
+pub fn Puzzle.solved_by(take solution: Work, side: Int, take sett: Sett) -> Puzzle? {
+  claim (result is not none) == rug.is_rug((old solution).patches(), side, old sett)
+
+  if not rug.inspect(solution, side, sett).is_perfect() { return none }
+  Puzzle { target: solution.pieces().size, sett, side, solution }
+}
+
+// Reads a sketch of the remnant and one of the rug, in which each piece has its own letter. In the
+// rug, a capital marks a piece that has had a half turn.
+pub fn Puzzle.parse(remnant: Str, finished: Str, take sett: Sett) -> Puzzle? {
+  cells = sketch.letters(remnant)
+  squares = sketch.letters(finished)
+  var lay = Map<Cell, Placement>()
+  for cell, letter in cells { lay[cell] = try placement_of(letter, cells, squares) }
+  Puzzle.solved_by(Work(lay), Area.around(squares.keys()).width(), sett)
+}
+
+// A piece's first cell in reading order is still its first in the rug, or else its last.
+fn placement_of(letter: u8, cells: Map<Cell, u8>, squares: Map<Cell, u8>) -> Placement? {
+  first = try marked(cells, letter).first()
+  if marked(squares, letter).first() is some(square) {
+    return Placement.putting(first, square, :upright)
+  }
+
+  Placement.putting(first, try marked(squares, letter - 'a' + 'A').last(), :half)
+}
+
+fn marked(letters: Map<Cell, u8>, letter: u8) -> List<Cell> {
+  letters.filter((_, other) => other == letter).keys()
+}
+
+// The sound cells of the remnant.
+pub fn Puzzle.cells(self) -> List<Cell> { @solution.lay.keys() }
+
+// The remnant in one piece, which is the very cloth that the solution was cut from.
+pub fn Puzzle.uncut(self, placement: Placement) -> Work {
+  claim result.has_the_cloth_of(@solution)
+
+  Work(Map.of(@cells(), cell => (cell, placement)))
+}
+
+pub fn Puzzle.inspect(self, work: Work) -> rug.Inspection {
+  claim result.is_perfect() == rug.is_rug(work.patches(), @side, @sett)
+
+  rug.inspect(work, @side, @sett)
+}
+
+pub fn Puzzle.price(self, pieces: Int) -> Int {
+  price.pounds(u16(@side * @side), u16(@target), u16(pieces))
+}
