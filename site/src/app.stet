@@ -1,6 +1,6 @@
 import ./cloths
 import ./unbroken
-import ./puzzle
+import ./book
 
 var name = ""
 
