@@ -1,15 +1,17 @@
-import ./cloths
-import ./unbroken
 import ./book
-
-var name = ""
-
-live greeting = if @name.is_blank() { "Hello!" } else { "Hello, {@name.trim()}!" }
+import ./mat { Mat }
+import ./table { Table }
+import ./tweed
+import ./unbroken
 
 view Page() {
-  <main class="flow narrow">
-    <h1>{@greeting}</h1>
-    <label>"Your name" <input value={edit @name}/></label>
-    <button disabled={@name.is_empty()} on.click={@name = ""}>"Clear"</button>
+  live remnant = book.remnants[7]
+  live puzzle = @remnant.puzzle()
+  live mat = Mat.for_puzzle(@puzzle)
+
+  <main>
+    <tweed.Looms/>
+    <h1>"Recut the Checked Tweed"</h1>
+    <Table puzzle={@puzzle} mat={@mat} work={@puzzle.uncut(@mat.home)} cloth={@remnant.cloth}/>
   </main>
 }

@@ -1,25 +1,9 @@
-import ./grid { Area, Cell, Placement }
-
-// The cells that can't be reached from outside the remnant without crossing cloth.
-fn moth_holes(cells: [Cell]) -> List<Cell> {
-  bounds = Area.around(cells)
-  around = Area { first: bounds.first.left().above(), last: bounds.last.right().below() }
-  var open: List<Cell> = [around.first], visited = 0
-  while visited < open.size {
-    for next in open[visited].neighbors() {
-      if around.has(next) and not cells.has(next) and not open.has(next) { open.push(next) }
-    }
-
-    visited += 1
-  }
-
-  bounds.cells().filter(cell => not cells.has(cell) and not open.has(cell))
-}
+import ./grid { Area, Placement }
 
 test "every remnant is one piece with a moth hole and a notch, and its sketch solves it" {
   for remnant in remnants {
     puzzle = remnant.puzzle()
-    holes = moth_holes(puzzle.cells())
+    holes = puzzle.moth_holes()
     expect puzzle.uncut(Placement {}).pieces().size == 1
     expect puzzle.cells().size == puzzle.side * puzzle.side
     expect holes.size > 0

@@ -33,6 +33,9 @@ pub fn Edge.between(a: Cell, b: Cell) -> Edge {
   if a.x < b.x or a.y < b.y { Edge { first: a, second: b } } else { Edge { first: b, second: a } }
 }
 
+// Whether the edge runs from left to right, with one cell above the other.
+pub fn Edge.is_level(self) -> Bool { @first.x == @second.x }
+
 // How far a piece has been turned clockwise. There's no case for turning it over.
 pub type Turn = upright | quarter | half | three_quarters
 pub Turn is Json

@@ -51,6 +51,23 @@ fn marked(letters: Map<Cell, u8>, letter: u8) -> List<Cell> {
 // The sound cells of the remnant.
 pub fn Puzzle.cells(self) -> List<Cell> { @solution.lay.keys() }
 
+// The gaps that can't be reached from outside the remnant without crossing cloth.
+pub fn Puzzle.moth_holes(self) -> List<Cell> {
+  cells = @cells()
+  bounds = Area.around(cells)
+  around = Area { first: bounds.first.left().above(), last: bounds.last.right().below() }
+  var open: List<Cell> = [around.first], visited = 0
+  while visited < open.size {
+    for next in open[visited].neighbors() {
+      if around.has(next) and not cells.has(next) and not open.has(next) { open.push(next) }
+    }
+
+    visited += 1
+  }
+
+  bounds.cells().filter(cell => not cells.has(cell) and not open.has(cell))
+}
+
 // The remnant in one piece, which is the very cloth that the solution was cut from.
 pub fn Puzzle.uncut(self, placement: Placement) -> Work {
   claim result.has_the_cloth_of(@solution)

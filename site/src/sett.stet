@@ -3,21 +3,19 @@ import ./grid { Cell, Placement, Turn }
 
 // Each yarn has a letter, by which a sett is written down.
 pub table Yarn | letter: Char | color: Literal {
-  cream        | 'c'          | "#eadfc4"
-  oatmeal      | 'o'          | "#c9b48c"
-  peat         | 'p'          | "#4a3527"
+  cream        | 'c'          | "#f0e5cb"
+  peat         | 'p'          | "#644631"
   bracken      | 'b'          | "#b4602f"
   rowan        | 'r'          | "#b5352e"
   gorse        | 'g'          | "#e3b23c"
-  moss         | 'm'          | "#5f7239"
-  lichen       | 'l'          | "#b3bf8e"
-  sea          | 's'          | "#2f6079"
-  night        | 'n'          | "#27344f"
-  haar         | 'h'          | "#a9c3cc"
-  thistle      | 't'          | "#73497a"
+  moss         | 'm'          | "#5d7a38"
+  sea          | 's'          | "#2c6a8c"
+  night        | 'n'          | "#34467a"
+  haar         | 'h'          | "#cfdfe0"
+  thistle      | 't'          | "#7d4b86"
 }
 
-pub const threads_per_cell = 8
+pub const threads_per_cell = 16
 
 // The threads of one row or column of cells, from left to right or from top to bottom.
 pub type Stripe = List<Yarn>
@@ -26,7 +24,7 @@ pub type Stripe = List<Yarn>
 pub type Sett { pub readonly stripes: List<Stripe> }
   claim @stripes.size > 0
 
-// Reads a sett such as "ppprrppp cccccccc", which has a word for each stripe.
+// Reads a sett that has a word for each stripe, and a letter for each thread.
 pub fn Sett.parse(text: Str) -> Sett? {
   var stripes = List<Stripe>()
   for word in text.words() {

@@ -5,8 +5,8 @@ fn judged(threads: Str, other: Placement) -> Match {
   sett.judge(Placement {}, other)
 }
 
-const two_stripes = "ppprrppp cccccccc"
-const one_way = "pppppppp cccccccc bbbbbbbb"
+const two_stripes = "pppppprrrrpppppp cccccccccccccccc"
+const one_way = "pppppppppppppppp cccccccccccccccc bbbbbbbbbbbbbbbb"
 
 test "a piece matches when it has slid by whole repeats" {
   expect judged(two_stripes, laid(:upright, 4, -2)) == :perfect
@@ -29,9 +29,9 @@ test "a half turn matches only if the sett reads the same backward" (x: i8, y: i
 }
 
 test "a thread that's off center tells a half turn from none" {
-  expect judged("prpppppp cccccccc", laid(:half, 0, 0)) == :colors_break
+  expect judged("pprrpppppppppppp cccccccccccccccc", laid(:half, 0, 0)) == :colors_break
 }
 
 expect Sett.parse("") is none
 expect Sett.parse("ppp") is none
-expect Sett.parse("pppppppx") is none
+expect Sett.parse("ppppppppppppppxx") is none

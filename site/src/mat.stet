@@ -1,0 +1,26 @@
+// The cutting mat: how large it is, and where things lie on it.
+import ./grid { Area, Cell, Placement }
+import ./puzzle { Puzzle }
+
+// The frame starts at 0, 0, and the remnant is first laid at `home`, to the left of it.
+pub data Mat { area: Area, home: Placement }
+
+const margin = 1
+const gap = 2
+
+pub fn Mat.for_puzzle(puzzle: Puzzle) -> Mat {
+  remnant = Area.around(puzzle.cells())
+  side = puzzle.side
+
+  // There's room for the whole remnant to be turned on its side, or to be tried over the frame.
+  height = max(remnant.width(), max(remnant.height(), side) + 2 * margin)
+  border = (height - side).ceil_div(2)
+  corner = Cell { x: -gap - remnant.width(), y: (side - remnant.height()).floor_div(2) }
+  Mat {
+    area: Area {
+      first: Cell { x: corner.x - margin, y: -border },
+      last: Cell { x: side + gap - 1, y: side + border - 1 },
+    },
+    home: Placement.putting(remnant.first, corner, :upright),
+  }
+}

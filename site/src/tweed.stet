@@ -1,0 +1,42 @@
+// Weaves a cloth, thread by thread, as an SVG pattern that shapes can be filled with.
+import ./cloths { Cloth }
+import ./sett { Yarn, threads_per_cell }
+
+// A page has to draw this once, and can then fill a shape with "url(#tweed-{Int(cloth)})".
+pub view Looms() {
+  <svg class="looms" aria-hidden="true">
+    <defs>
+      for cloth in Cloth.all { <Weave cloth={cloth}/> }
+    </defs>
+  </svg>
+}
+
+// This is a two-and-two twill: each warp thread goes over two and under two, one step higher than
+// its neighbor on the left. The floats are centered on the cells' diagonals, so that the drawing
+// looks the same after a half turn, as the rules say that it does.
+view Weave(cloth: Cloth) {
+  live yarns: List<Yarn> = cloth.sett().stripes.flat_map(stripe => stripe)
+  live size = @yarns.size
+  live cells = @size / threads_per_cell
+
+  <pattern
+    id="tweed-{Int(cloth)}"
+    patternUnits="userSpaceOnUse"
+    width={@cells}
+    height={@cells}
+    viewBox="0 0 {@size} {@size}"
+  >
+    for row, yarn in @yarns key row {
+      <rect class="weft" y={row} width={@size} height="1" fill={yarn.color}/>
+    }
+    <rect class="weft-shade" width={@size} height={@size}/>
+    <path class="weft-gaps" d={List.filled_by(@size + 1, row => "M0 {row}h{@size}").join("")}/>
+    for column, yarn in @yarns key column {
+      <path
+        class="warp"
+        d="M{F64(column) + 0.5} {-F64(column) - 1.1}V{@size + 2}"
+        stroke={yarn.color}
+      />
+    }
+  </pattern>
+}
