@@ -1,3 +1,4 @@
+import ./bench
 import ./book
 import ./mat { Mat }
 import ./table { Table }

@@ -1,6 +1,7 @@
 // The cutting mat: how large it is, and where things lie on it.
-import ./grid { Area, Cell, Placement }
+import ./grid { Area, Cell, Placement, Turn }
 import ./puzzle { Puzzle }
+import ./work { Work }
 
 // The frame starts at 0, 0, and the remnant is first laid at `home`, to the left of it.
 pub data Mat { area: Area, home: Placement }
@@ -24,3 +25,17 @@ pub fn Mat.for_puzzle(puzzle: Puzzle) -> Mat {
     home: Placement.putting(remnant.first, corner, :upright),
   }
 }
+
+// Lays a piece with one of its cells on a square, or as near to that as keeps it all on the mat.
+pub fn Mat.lay(self, edit work: Work, cell: Cell, square: Cell, turn: Turn) {
+  wanted = Placement.putting(cell, square, turn)
+  covered = Area.around(work.piece_with(cell).map(other => wanted.square_of(other)))
+  nudge = Cell {
+    x: max(@area.first.x - covered.first.x, 0) + min(@area.last.x - covered.last.x, 0),
+    y: max(@area.first.y - covered.first.y, 0) + min(@area.last.y - covered.last.y, 0),
+  }
+
+  work.move(cell, Placement.putting(cell, square.plus(nudge), turn))
+}
+
+pub fn Mat.holds(self, work: Work) -> Bool { work.patches().all(patch => @area.has(patch.square)) }

@@ -40,6 +40,8 @@ pub spec fn Work.has_the_cloth_of(self, other: Work) -> Bool {
   every cell: Cell { @lay.has(cell) == other.lay.has(cell) }
 }
 
+pub fn Work.square_of(self, cell: Cell) -> Cell { @lay[cell].square_of(cell) }
+
 // A cell of the cloth, and where it lies.
 pub data Patch { cell: Cell, placement: Placement, square: Cell }
 

@@ -1,0 +1,148 @@
+// A remnant that's being worked on, and what the player's hand is doing to it.
+import extra/undo
+import ./grid { Area, Cell, Edge, Placement, Turn }
+import ./mat { Mat }
+import ./point { Point }
+import ./puzzle { Puzzle }
+import ./stroke { Stroke }
+import ./work { Patch, Work }
+
+pub type Tool = cut | move | mend
+
+// A press on a piece that strays no farther than this is a tap.
+const tap_distance = 0.25
+
+// A piece is carried by one of its cells, which started on the square `from`.
+data Carry { cell: Cell, from: Cell, pressed: Point, is_tap: Bool = true, before: Work }
+
+type Gesture = idle | tracing(Stroke) | carrying(Carry)
+
+pub type Bench {
+  pub readonly puzzle: Puzzle,
+  pub readonly mat: Mat,
+  pub readonly work: Work,
+  pub readonly tool: Tool = :cut,
+  pub readonly chosen: Cell? = none,  // The cell that the chosen piece turns about.
+  pub readonly history: undo.History<Work> = undo.History<Work>.new(),
+  gesture: Gesture = :idle,
+}
+
+pub fn Bench.new(take puzzle: Puzzle) -> Bench {
+  mat = Mat.for_puzzle(puzzle)
+  Bench { work: puzzle.uncut(mat.home), puzzle, mat }
+}
+
+pub fn Bench.is_idle(self) -> Bool { @gesture is :idle }
+pub fn Bench.is_carrying(self) -> Bool { @gesture is :carrying(_) }
+
+// The lines that would be cut or mended if the player let go now.
+pub fn Bench.traced_lines(self) -> List<Edge> {
+  if @gesture is :tracing(stroke) { stroke.lines() } else { [] }
+}
+
+pub fn Bench.choose_tool(edit self, tool: Tool) {
+  @cancel()
+  @tool = tool
+}
+
+// The pieces from the bottom of the pile to the top. A small one is never lost under a large one.
+pub fn pile(work: Work) -> List<List<Cell>> { work.pieces().sorted_by(piece => -piece.size) }
+
+fn Bench.top_cell(self, square: Cell) -> Cell? {
+  pile(@work).flat_map(piece => piece).last_where(cell => @work.square_of(cell) == square)
+}
+
+pub fn Bench.press(edit self, point: Point) {
+  @cancel()
+  if @tool != :move {
+    @gesture = :tracing(Stroke(point.kept_in(@mat.area)))
+    return
+  }
+
+  @chosen = @top_cell(point.square())
+  cell = @chosen else return
+  @gesture = :carrying(Carry { cell, from: point.square(), pressed: point, before: @work })
+}
+
+pub fn Bench.drag(edit self, point: Point) {
+  if edit @gesture is :tracing(stroke) { stroke.follow(point.kept_in(@mat.area)) }
+  if edit @gesture is :carrying(carry) {
+    way = point.minus(carry.pressed)
+    if way.reach() > tap_distance { carry.is_tap = false }
+    @mat.lay(
+      edit @work,
+      carry.cell,
+      carry.from.plus(way.nearest_corner()),
+      @work.lay[carry.cell].turn,
+    )
+  }
+}
+
+// Ends the gesture, and keeps what it did. A tap on a piece turns it.
+pub fn Bench.release(edit self) {
+  match replace(edit @gesture, :idle) {
+    :idle => {}
+    :tracing(stroke) => @finish_stroke(stroke)
+    :carrying(carry) => {
+      if carry.is_tap { @turn_about(carry.cell) }
+      @remember(carry.before)
+    }
+  }
+}
+
+// Ends the gesture as if it had never begun.
+pub fn Bench.cancel(edit self) {
+  if replace(edit @gesture, :idle) is :carrying(carry) { @work = carry.before }
+}
+
+fn Bench.finish_stroke(edit self, stroke: Stroke) {
+  before = copy @work
+  for line in stroke.lines() {
+    if @tool == :cut { @work.cut(line) } else { @work.mend(line) }
+  }
+
+  // Whoever has just freed a piece wants to move it next.
+  if @tool == :cut and smallest_new_piece(before, @work) is some(piece) {
+    @tool = :move
+    @chosen = piece[piece.size / 2]
+  }
+
+  @remember(before)
+}
+
+fn smallest_new_piece(before: Work, after: Work) -> List<Cell>? {
+  pile(after).last_where(piece => piece.size < before.piece_with(piece[0]).size)
+}
+
+// Gives the chosen piece a quarter turn, whether it's lying on the table or being carried.
+pub fn Bench.turn(edit self) {
+  cell = @chosen else return
+  if @gesture is :tracing(_) { return }
+  before = copy @work
+  @turn_about(cell)
+  if edit @gesture is :carrying(carry) { carry.is_tap = false } else { @remember(before) }
+}
+
+fn Bench.turn_about(edit self, cell: Cell) {
+  @mat.lay(edit @work, cell, @work.square_of(cell), @work.lay[cell].turn.next())
+}
+
+fn Bench.remember(edit self, before: Work) {
+  if before != @work { @history.record(before) }
+}
+
+pub fn Bench.undo(edit self) {
+  if @is_idle() { @history.undo(edit @work) } else { @cancel() }
+}
+
+pub fn Bench.redo(edit self) {
+  @cancel()
+  @history.redo(edit @work)
+}
+
+// Lays the remnant out whole again. This can be undone too.
+pub fn Bench.start_over(edit self) {
+  @choose_tool(:cut)
+  @chosen = none
+  @remember(replace(edit @work, @puzzle.uncut(@mat.home)))
+}

@@ -1,0 +1,110 @@
+import ./book
+
+// The first remnant lies from x = -9 to -3, and its spare corner is the four squares from -4, 2.
+fn plain_darn() -> Bench { Bench(book.remnants[0].puzzle()) }
+
+fn Bench.swipe(edit self, from: (F64, F64), to: (F64, F64)) {
+  @press(Point { x: from.0, y: from.1 })
+  @drag(Point { x: to.0, y: to.1 })
+  @release()
+}
+
+fn with_corner_cut() -> Bench {
+  var bench = plain_darn()
+  bench.swipe((-4.0, 2.0), (-4.0, 4.0))
+  bench
+}
+
+const corner = Cell { x: 5, y: 2 }
+
+test "the shears stay in hand until a piece comes free, which is then chosen" {
+  var bench = plain_darn()
+  bench.swipe((-4.0, 2.0), (-4.0, 3.0))
+  expect bench.tool == :cut and bench.work.cuts.size == 1
+  bench.swipe((-4.0, 3.0), (-4.0, 4.0))
+  expect bench.tool == :move and bench.work.piece_with(corner).any(cell => cell == bench.chosen)
+}
+
+test "a drag moves one piece by whole squares, and is one step to undo" {
+  var bench = with_corner_cut()
+  before = copy bench.work
+  bench.press(Point { x: -3.9, y: 2.5 })
+  bench.drag(Point { x: -1.0, y: 0.0 })
+  bench.drag(Point { x: 1.3, y: 2.9 })
+  bench.release()
+  expect bench.work.square_of(corner) == Cell { x: 1, y: 2 }
+  expect bench.work.square_of(Cell { x: 0, y: 0 }) == Cell { x: -9, y: 0 }
+  bench.undo()
+  expect bench.work == before
+  bench.redo()
+  expect bench.work.square_of(corner) == Cell { x: 1, y: 2 }
+}
+
+test "a tap turns a piece about the square that's tapped, and a short drag doesn't" {
+  var bench = with_corner_cut()
+  bench.swipe((-3.5, 2.5), (-3.1, 2.5))
+  expect bench.work.lay[corner].turn == :upright
+  bench.swipe((-3.5, 2.5), (-3.4, 2.5))
+  expect bench.work.lay[corner] == Placement.putting(corner, Cell { x: -4, y: 2 }, :quarter)
+}
+
+test "a small piece is picked from on top of a large one" {
+  var bench = with_corner_cut()
+  bench.swipe((-8.5, 0.5), (-4.5, 2.5))
+  bench.press(Point { x: -3.5, y: 2.5 })
+  expect bench.chosen == corner
+}
+
+test "a gesture that's interrupted leaves no trace" {
+  var bench = with_corner_cut()
+  before = copy bench.work
+  bench.press(Point { x: -3.5, y: 2.5 })
+  bench.drag(Point { x: 2.5, y: 2.5 })
+  bench.turn()
+  bench.choose_tool(:cut)
+  bench.release()
+  bench.press(Point { x: -8.0, y: 0.0 })
+  bench.drag(Point { x: -8.0, y: 5.0 })
+  bench.undo()
+  bench.release()
+  expect bench.work == before
+  bench.undo()
+  expect bench.work == plain_darn().work and not bench.history.can_undo()
+}
+
+type Step =
+  | press(i8, i8)
+  | drag(i8, i8)
+  | release
+  | cancel
+  | turn
+  | choose(Tool)
+  | undo
+  | redo
+  | start_over
+
+fn point_near_mat(x: i8, y: i8) -> Point { Point { x: F64(x) / 9.0 - 2.0, y: F64(y) / 18.0 + 2.5 } }
+
+test "whatever the hand does, all of the cloth stays on the mat" (which: u8, steps: List<Step>) {
+  var bench = Bench(book.remnants[Int(which) % book.remnants.size].puzzle())
+  start = copy bench.work
+  for step in steps {
+    match step {
+      :press(x, y) => bench.press(point_near_mat(x, y))
+      :drag(x, y) => bench.drag(point_near_mat(x, y))
+      :release => bench.release()
+      :cancel => bench.cancel()
+      :turn => bench.turn()
+      :choose(tool) => bench.choose_tool(tool)
+      :undo => bench.undo()
+      :redo => bench.redo()
+      :start_over => bench.start_over()
+    }
+
+    expect bench.mat.holds(bench.work) and bench.work.lay.keys() == start.lay.keys()
+  }
+
+  bench.cancel()
+  while bench.history.can_undo() { bench.undo() }
+  expect bench.work == start
+}
