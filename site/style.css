@@ -5,6 +5,22 @@
 :root {
   --mat: #1d2826;
   --chalk: #f3ecd9;
+  --gold: #ffd166;
+  --paper: light-dark(#f4ecdb, #171412);
   --font-heading: "Iowan Old Style", "Palatino Linotype", Palatino, Georgia, "Liberation Serif", serif;
 }
-main { height: 90dvh }
+
+body { background: var(--paper) }
+
+.page {
+  display: grid;
+  grid-template: auto 1fr / minmax(0, 1fr);
+  gap: 0.6rem;
+  min-height: 100dvh;
+  max-width: 110rem;
+  margin-inline: auto;
+  padding: 0.5rem 1.5rem 0.9rem;
+}
+
+.masthead { display: flex; align-items: center; gap: 0.25rem; min-height: 2.5rem }
+.masthead h1 { margin: 0 auto 0 0; font-size: 1rem; letter-spacing: 0.14em; text-transform: uppercase; color: var(--primary-text) }

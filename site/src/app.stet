@@ -1,18 +1,19 @@
-import ./bench
+import router
+import site
 import ./book
-import ./mat { Mat }
-import ./table { Table }
 import ./tweed
-import ./unbroken
+import ./workroom { Workroom }
+
+const config = site.Config { base: "./" }
+
+// An address that names no remnant gets the first.
+live place = book.remnants.find_where(remnant => remnant.id == router.query("remnant")) else 0
+live remnant = book.remnants[@place]
 
 view Page() {
-  live remnant = book.remnants[7]
-  live puzzle = @remnant.puzzle()
-  live mat = Mat.for_puzzle(@puzzle)
-
-  <main>
+  <div class="page">
     <tweed.Looms/>
-    <h1>"Recut the Checked Tweed"</h1>
-    <Table puzzle={@puzzle} mat={@mat} work={@puzzle.uncut(@mat.home)} cloth={@remnant.cloth}/>
-  </main>
+    <header class="masthead"><h1>"Recut the Checked Tweed"</h1></header>
+    <Workroom key={@remnant.id} remnant={@remnant} number={@place + 1}/>
+  </div>
 }

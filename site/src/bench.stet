@@ -35,6 +35,9 @@ pub fn Bench.new(take puzzle: Puzzle) -> Bench {
 pub fn Bench.is_idle(self) -> Bool { @gesture is :idle }
 pub fn Bench.is_carrying(self) -> Bool { @gesture is :carrying(_) }
 
+pub fn Bench.is_untouched(self) -> Bool { @work == @puzzle.uncut(@mat.home) }
+pub fn Bench.can_turn(self) -> Bool { @tool == :move and @chosen is not none }
+
 // The lines that would be cut or mended if the player let go now.
 pub fn Bench.traced_lines(self) -> List<Edge> {
   if @gesture is :tracing(stroke) { stroke.lines() } else { [] }
@@ -117,7 +120,7 @@ fn smallest_new_piece(before: Work, after: Work) -> List<Cell>? {
 // Gives the chosen piece a quarter turn, whether it's lying on the table or being carried.
 pub fn Bench.turn(edit self) {
   cell = @chosen else return
-  if @gesture is :tracing(_) { return }
+  if not @can_turn() { return }
   before = copy @work
   @turn_about(cell)
   if edit @gesture is :carrying(carry) { carry.is_tap = false } else { @remember(before) }

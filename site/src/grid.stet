@@ -118,6 +118,7 @@ pub fn Area.around(cells: [Cell]) -> Area {
 
 pub fn Area.width(self) -> Int { @last.x - @first.x + 1 }
 pub fn Area.height(self) -> Int { @last.y - @first.y + 1 }
+pub fn Area.middle(self) -> Cell { @first.plus(Cell { x: @width() / 2, y: @height() / 2 }) }
 
 pub fn Area.has(self, cell: Cell) -> Bool {
   @first.x <= cell.x <= @last.x and @first.y <= cell.y <= @last.y

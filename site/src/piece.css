@@ -1,2 +1,11 @@
-.fray { fill: none; stroke-width: 0.17; stroke-dasharray: 0.06 0.065; stroke-dashoffset: -0.03 }
-.cuts { fill: none; stroke: var(--mat); stroke-width: 0.09; stroke-linecap: square }
+.piece { transition: transform 130ms ease-out }
+.piece path:not(.cloth) { fill: none; pointer-events: none }
+
+.fray { stroke-width: 0.2; stroke-dasharray: 0.045 0.055 0.05 0.075 0.04 0.0683; stroke-dashoffset: -0.03 }
+.cuts { stroke: var(--mat); stroke-width: 0.11; stroke-linecap: square }
+.outline { stroke: var(--gold); stroke-width: 0.045; stroke-linecap: square; opacity: 0 }
+.chosen .outline { opacity: 1 }
+
+@media (prefers-reduced-motion: reduce) {
+  .piece { transition: none }
+}

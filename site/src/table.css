@@ -1,9 +1,33 @@
-#table { display: block; width: 100%; height: 100%; user-select: none }
+#table {
+  position: absolute;
+  inset: 0;
+  width: 100%;
+  height: 100%;
+  touch-action: none;
+  user-select: none;
+  -webkit-user-select: none;
+}
 
-.mat { fill: var(--mat) }
-.grid { fill: none; stroke: var(--chalk); stroke-width: 0.02; opacity: 0.1 }
-.frame { fill: rgb(255 255 255 / 0.06); stroke: var(--chalk); stroke-width: 0.06; stroke-dasharray: 0.34 0.16; stroke-dashoffset: 0.17; stroke-linecap: round }
-.ghost { fill: none; stroke: var(--chalk); stroke-width: 0.03; opacity: 0.22 }
+.tool-cut, .tool-mend { cursor: crosshair }
+.tool-move :global(.piece) { cursor: grab }
+.carrying, .carrying :global(.piece) { cursor: grabbing }
+
+.grid { fill: none; stroke: var(--chalk); stroke-width: 0.02; opacity: 0.09 }
+.ghost { fill: none; stroke: var(--chalk); stroke-width: 0.03; opacity: 0.2 }
+
+.frame {
+  fill: rgb(255 255 255 / 0.06);
+  stroke: var(--chalk);
+  stroke-width: 0.05;
+  stroke-dasharray: 0.34 0.16;
+  stroke-dashoffset: 0.17;
+  stroke-linecap: round;
+}
+
+.trace, .trace-shadow { fill: none; stroke-linecap: round; pointer-events: none }
+.trace-shadow { stroke: var(--mat); stroke-width: 0.2 }
+.trace { stroke: white; stroke-width: 0.08 }
+.tool-mend .trace { stroke: var(--gold) }
 
 .wing { fill: #d9c9a3 }
 .body { fill: #8d7650 }

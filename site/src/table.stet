@@ -1,31 +1,63 @@
-// The cutting table, with the cloth on it.
+// The cutting table: it draws the bench, and passes on what the pointer does.
+import ./bench { Bench, pile }
 import ./cloths { Cloth }
-import ./grid { Area, Cell }
-import ./mat { Mat }
+import ./grid { Cell }
 import ./paths
-import ./piece { Piece, laid }
-import ./puzzle { Puzzle }
-import ./work { Work }
+import ./piece { Piece }
+import ./point { Point }
+import ./viewport { Viewport }
 
-// The mat reaches this far past its last squares.
-const rim = 0.4
+pub view Table(edit bench: Bench, cloth: Cloth) {
+  // Only the pointer that began a gesture can go on with it, so a second finger does nothing.
+  var pointer: Int? = none
 
-pub view Table(puzzle: Puzzle, mat: Mat, work: Work, cloth: Cloth) {
-  live area = mat.area
-  live left = F64(@area.first.x) - rim
-  live top = F64(@area.first.y) - rim
-  live width = F64(@area.width()) + 2.0 * rim
-  live height = F64(@area.height()) + 2.0 * rim
+  live viewport = Viewport.around(@bench.mat.area)
+  live pieces = pile(@bench.work)
 
-  <svg id="table" viewBox="{@left} {@top} {@width} {@height}" role="img" aria-label="Cutting table">
-    <rect class="mat" x={@left} y={@top} width={@width} height={@height} rx="0.3"/>
-    <path class="grid" d={paths.squares(@area.cells())}/>
-    <rect class="frame" width={puzzle.side} height={puzzle.side}/>
-    <g transform={laid(mat.home)}>
-      <path class="ghost" d={paths.lines(paths.border(puzzle.cells()))}/>
-      if puzzle.moth_holes().first() is some(hole) { <Moth cell={hole}/> }
+  fn point_of(event: PointerEvent) -> Point {
+    @viewport.point_at(Point { x: event.x, y: event.y }, event.width, event.height)
+  }
+
+  fn press(event: PointerEvent) {
+    if event.button != 0 or (@pointer is not none and not @bench.is_idle()) { return }
+    @pointer = event.id
+    @bench.press(point_of(event))
+  }
+
+  fn let_go(event: PointerEvent, is_canceled: Bool) {
+    if @pointer != event.id { return }
+    @pointer = none
+    if is_canceled { @bench.cancel() } else { @bench.release() }
+  }
+
+  <svg
+    id="table"
+    class="tool-{@bench.tool.name}"
+    class.carrying={@bench.is_carrying()}
+    viewBox={@viewport.view_box()}
+    role="img"
+    aria-label="Cutting table"
+    on.pointerdown={press(event)}
+    on.pointermove={if @pointer == event.id { @bench.drag(point_of(event)) }}
+    on.pointerup={let_go(event, false)}
+    on.pointercancel={let_go(event, true)}
+  >
+    <path class="grid" d={paths.squares(@bench.mat.area.cells())}/>
+    <rect class="frame" width={@bench.puzzle.side} height={@bench.puzzle.side}/>
+    <g transform="translate({@bench.mat.home.shift.x} {@bench.mat.home.shift.y})">
+      <path class="ghost" d={paths.lines(paths.border(@bench.puzzle.cells()))}/>
+      if @bench.puzzle.moth_holes().first() is some(hole) { <Moth cell={hole}/> }
     </g>
-    for cells in work.pieces() key cells[0] { <Piece cells={cells} work={work} cloth={cloth}/> }
+    for cells in @pieces key cells[0] {
+      <Piece
+        cells={cells}
+        work={@bench.work}
+        cloth={cloth}
+        is_chosen={@bench.tool == :move and cells.any(cell => cell == @bench.chosen)}
+      />
+    }
+    <path class="trace-shadow" d={paths.lines(@bench.traced_lines())}/>
+    <path class="trace" d={paths.lines(@bench.traced_lines())}/>
   </svg>
 }
 

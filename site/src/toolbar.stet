@@ -1,0 +1,48 @@
+import icons { Icon }
+import ./bench { Bench, Tool }
+
+pub view Toolbar(edit bench: Bench) {
+  <div class="toolbar">
+    <div class="segmented tools" role="group" aria-label="Tool">
+      <ToolButton bench={edit @bench} tool={:cut} icon={icons.scissors} label="Cut"/>
+      <ToolButton bench={edit @bench} tool={:move} icon={icons.hand} label="Move"/>
+      <ToolButton bench={edit @bench} tool={:mend} icon={icons.spool} label="Mend"/>
+    </div>
+    <div class="actions">
+      <Action
+        icon={icons.rotate_cw}
+        label="Turn"
+        disabled={not @bench.can_turn()}
+        on.click={@bench.turn()}
+      />
+      <Action
+        icon={icons.undo_2}
+        label="Undo"
+        disabled={not @bench.history.can_undo()}
+        on.click={@bench.undo()}
+      />
+      <Action
+        icon={icons.redo_2}
+        label="Redo"
+        disabled={not @bench.history.can_redo()}
+        on.click={@bench.redo()}
+      />
+      <Action
+        icon={icons.refresh_ccw}
+        label="Start over"
+        disabled={@bench.is_untouched()}
+        on.click={@bench.start_over()}
+      />
+    </div>
+  </div>
+}
+
+view ToolButton(edit bench: Bench, tool: Tool, icon: icons.Drawing, label: Str) {
+  <button aria-pressed={@bench.tool == tool} on.click={@bench.choose_tool(tool)}>
+    <Icon name={icon}/>{label}
+  </button>
+}
+
+view Action(icon: icons.Drawing, label: Str, ...button) {
+  <button class="ghost" ...><Icon name={icon}/>{label}</button>
+}
