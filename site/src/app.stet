@@ -14,6 +14,11 @@ view Page() {
   <div class="page">
     <tweed.Looms/>
     <header class="masthead"><h1>"Recut the Checked Tweed"</h1></header>
-    <Workroom key={@remnant.id} remnant={@remnant} number={@place + 1}/>
+    <Workroom
+      key={@remnant.id}
+      remnant={@remnant}
+      number={@place + 1}
+      next={book.remnants.get(@place + 1)}
+    />
   </div>
 }

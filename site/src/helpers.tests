@@ -26,3 +26,14 @@ pub fn span(tab: BrowserTab, piece: Int, side: Int = 5) -> List<Int> {
 
 // In the first remnant, this frees the spare corner, which lies from -4, 2 to -2, 4.
 pub fn cut_the_corner(tab: BrowserTab) { swipe(tab, [(-4.0, 2.0), (-4.0, 4.0)]) }
+
+pub fn advice(tab: BrowserTab) -> Text { tab.texts(css(".advice")).join("") }
+
+// This puts the large piece in the frame, which leaves its hole open from 1, 2 to 3, 4.
+pub fn frame_the_body(tab: BrowserTab) { swipe(tab, [(-8.5, 0.5), (0.5, 0.5)]) }
+
+pub fn finish_the_darn(tab: BrowserTab) {
+  cut_the_corner(tab)
+  frame_the_body(tab)
+  swipe(tab, [(-3.5, 2.5), (1.5, 2.5)])
+}

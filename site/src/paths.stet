@@ -9,6 +9,14 @@ pub fn lines(edges: [Edge]) -> Text {
     .join("")
 }
 
+pub fn zigzags(edges: [Edge]) -> Text {
+  level = "l.125-.08 .25 .16 .25-.16 .25 .16 .125-.08"
+  upright = "l-.08 .125 .16 .25-.16 .25 .16 .25-.08 .125"
+  edges
+    .map(edge => "M{edge.second.x} {edge.second.y}{if edge.is_level() { level } else { upright }}")
+    .join("")
+}
+
 // The edges that have one of these cells on just one side.
 pub fn border(cells: [Cell]) -> List<Edge> {
   inside = Set.of(cells)

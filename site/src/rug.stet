@@ -21,6 +21,16 @@ pub fn Inspection.is_perfect(self) -> Bool {
     and @seams.all(seam => seam.verdict == :perfect)
 }
 
+// The seams that are worth showing: those in the frame, and not under or over other cloth.
+pub fn Inspection.open_seams(self, side: Int) -> List<Seam> {
+  frame = Area.of_size(side, side)
+  @seams.filter(
+    seam => [seam.line.first, seam.line.second].all(
+      square => frame.has(square) and not @doubled.has(square)
+    )
+  )
+}
+
 // The rules of the game, as the brief gives them.
 pub spec fn is_rug(patches: [Patch], side: Int, sett: Sett) -> Bool {
   stays_in_frame(patches, side)

@@ -32,3 +32,14 @@
 .wing { fill: #d9c9a3 }
 .body { fill: #8d7650 }
 .feelers { fill: none; stroke: #a48d64; stroke-width: 0.7; stroke-linecap: round }
+
+/* Once the rug is sewn, the stitches show for a moment, and then fade with the chalk and the moth. */
+.finish { opacity: 0; transition: opacity 400ms }
+.seamless .finish { opacity: 1; animation: fade-in 1500ms 500ms ease-in-out backwards }
+.sewn { cursor: default }
+.sewn :global(.piece) { cursor: default }
+.sewn :is(.frame, .ghost, .moth), .seamless :global(:is(.fray, .cuts, .stitches)) { opacity: 0; transition: opacity 1000ms 900ms }
+
+@keyframes fade-in {
+  from { opacity: 0 }
+}

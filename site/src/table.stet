@@ -1,5 +1,8 @@
 // The cutting table: it draws the bench, and passes on what the pointer does.
 import ./bench { Bench, pile }
+import ./blanket { Blanket }
+import ./marks { Marks }
+import ./rug { Inspection }
 import ./cloths { Cloth }
 import ./grid { Cell }
 import ./paths
@@ -7,7 +10,13 @@ import ./piece { Piece }
 import ./point { Point }
 import ./viewport { Viewport }
 
-pub view Table(edit bench: Bench, cloth: Cloth) {
+pub view Table(
+  edit bench: Bench,
+  cloth: Cloth,
+  found: Inspection,
+  is_sewn: Bool,
+  shows_seams: Bool,
+) {
   // Only the pointer that began a gesture can go on with it, so a second finger does nothing.
   var pointer: Int? = none
 
@@ -19,7 +28,7 @@ pub view Table(edit bench: Bench, cloth: Cloth) {
   }
 
   fn press(event: PointerEvent) {
-    if event.button != 0 or (@pointer is not none and not @bench.is_idle()) { return }
+    if is_sewn or event.button != 0 or (@pointer is not none and not @bench.is_idle()) { return }
     @pointer = event.id
     @bench.press(point_of(event))
   }
@@ -33,6 +42,8 @@ pub view Table(edit bench: Bench, cloth: Cloth) {
   <svg
     id="table"
     class="tool-{@bench.tool.name}"
+    class.sewn={is_sewn}
+    class.seamless={is_sewn and not shows_seams}
     class.carrying={@bench.is_carrying()}
     viewBox={@viewport.view_box()}
     role="img"
@@ -53,8 +64,14 @@ pub view Table(edit bench: Bench, cloth: Cloth) {
         cells={cells}
         work={@bench.work}
         cloth={cloth}
-        is_chosen={@bench.tool == :move and cells.any(cell => cell == @bench.chosen)}
+        is_chosen={@bench.can_turn() and not is_sewn and cells.any(cell => cell == @bench.chosen)}
       />
+    }
+    <Marks found={found} side={@bench.puzzle.side}/>
+    if is_sewn {
+      <g class="finish">
+        <Blanket cloth={cloth} side={@bench.puzzle.side} placement={@bench.work.lay.value_at(0)}/>
+      </g>
     }
     <path class="trace-shadow" d={paths.lines(@bench.traced_lines())}/>
     <path class="trace" d={paths.lines(@bench.traced_lines())}/>

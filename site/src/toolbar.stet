@@ -1,18 +1,18 @@
 import icons { Icon }
 import ./bench { Bench, Tool }
 
-pub view Toolbar(edit bench: Bench) {
+pub view Toolbar(edit bench: Bench, is_sewn: Bool) {
   <div class="toolbar">
-    <div class="segmented tools" role="group" aria-label="Tool">
+    <fieldset class="segmented tools" aria-label="Tool" disabled={is_sewn}>
       <ToolButton bench={edit @bench} tool={:cut} icon={icons.scissors} label="Cut"/>
       <ToolButton bench={edit @bench} tool={:move} icon={icons.hand} label="Move"/>
       <ToolButton bench={edit @bench} tool={:mend} icon={icons.spool} label="Mend"/>
-    </div>
+    </fieldset>
     <div class="actions">
       <Action
         icon={icons.rotate_cw}
         label="Turn"
-        disabled={not @bench.can_turn()}
+        disabled={is_sewn or not @bench.can_turn()}
         on.click={@bench.turn()}
       />
       <Action

@@ -1,13 +1,29 @@
 // The screen on which one remnant is worked.
+import ./advice { advise }
+import ./ticket { Ticket }
 import ./bench { Bench }
 import ./book { Remnant }
 import ./table { Table }
 import ./toolbar { Toolbar }
 
-pub view Workroom(remnant: Remnant, number: Int) {
+pub view Workroom(remnant: Remnant, number: Int, next: Remnant?) {
   var bench = Bench(remnant.puzzle())
+  var shows_seams = false
 
   live pieces = @bench.work.pieces().size
+  live found = @bench.puzzle.inspect(@bench.work)
+  live is_sewn = @found.is_perfect() and not @bench.is_carrying()
+  live advice = advise(@bench, @found)
+
+  // Until there are enough pieces for a rug, the price is that of one that meets the target.
+  live price =
+    @bench.puzzle.price(if @is_sewn { @pieces } else { max(@pieces, @bench.puzzle.target) })
+
+  task hide_seams {
+    restart on @is_sewn
+
+    @shows_seams = false
+  }
 
   <main>
     <header>
@@ -20,11 +36,29 @@ pub view Workroom(remnant: Remnant, number: Int) {
         <div><dt>"Target"</dt><dd id="target">{@bench.puzzle.target}</dd></div>
         <div>
           <dt>"Price"</dt>
-          <dd id="price">"£{@bench.puzzle.price(max(@pieces, @bench.puzzle.target))}"</dd>
+          <dd id="price">"£{@price}"</dd>
         </div>
       </dl>
     </header>
-    <div class="mat"><Table bench={edit @bench} cloth={remnant.cloth}/></div>
-    <Toolbar bench={edit @bench}/>
+    <div class="mat">
+      <Table
+        bench={edit @bench}
+        cloth={remnant.cloth}
+        found={@found}
+        is_sewn={@is_sewn}
+        shows_seams={@shows_seams}
+      />
+      if @is_sewn {
+        <Ticket
+          puzzle={@bench.puzzle}
+          pieces={@pieces}
+          next={next}
+          shows_seams={edit @shows_seams}
+          on.again={@bench.start_over()}
+        />
+      }
+    </div>
+    <p class="advice tone-{@advice.tone.name}" role="status">{@advice.text}</p>
+    <Toolbar bench={edit @bench} is_sewn={@is_sewn}/>
   </main>
 }

@@ -1,0 +1,53 @@
+// The one sentence that best tells the player where they stand.
+import ./bench { Bench }
+import ./rug { Inspection }
+
+pub type Tone = plain | overlap | colors | weave | good
+pub data Advice { text: Text, tone: Tone = :plain }
+
+pub fn advise(bench: Bench, found: Inspection) -> Advice {
+  if found.is_perfect() {
+    return Advice {
+      text: "A perfect match. The checks run unbroken from edge to edge.",
+      tone: :good,
+    }
+  }
+
+  fault(found, bench.puzzle.side) else Advice { text: next_step(bench, found) }
+}
+
+fn fault(found: Inspection, side: Int) -> Advice? {
+  doubled = Set.of(found.doubled).size
+  if doubled > 0 {
+    return Advice {
+      text: "The cloth overlaps on {doubled.with_noun("square", "squares")}.",
+      tone: :overlap,
+    }
+  }
+
+  seams = found.open_seams(side)
+  if seams.any(seam => seam.verdict == :weave_breaks) {
+    return Advice {
+      text: "The weave leans the wrong way across a seam. Give a piece a quarter turn.",
+      tone: :weave,
+    }
+  }
+
+  if seams.any(seam => seam.verdict == :colors_break) {
+    return Advice { text: "The weave matches, but the checks break across a seam.", tone: :colors }
+  }
+
+  none
+}
+
+fn next_step(bench: Bench, found: Inspection) -> Text {
+  is_frame_empty = found.bare.size == bench.puzzle.side * bench.puzzle.side
+  match bench.tool {
+    :cut if bench.work.cuts.is_empty() =>
+      "Drag along the lines between the checks to cut the cloth."
+    :cut => "Cut from edge to edge, or by way of a hole, to free a piece."
+    :mend => "Drag along a cut to close it. Its two sides have to lie as they were woven."
+    :move if is_frame_empty => "Drag the cloth into the chalk square. Tap a piece to turn it."
+    :move => "{found.bare.size.with_noun("square is", "squares are")} still bare."
+  }
+}

@@ -1,0 +1,32 @@
+// The price tag that's tied to a finished rug.
+import icons { Icon }
+import ./book { Remnant }
+import ./puzzle { Puzzle }
+
+pub view Ticket(puzzle: Puzzle, pieces: Int, next: Remnant?, edit shows_seams: Bool, on.again) {
+  <section class="ticket light" aria-label="Price tag">
+    <h3>"Handwoven lap rug"</h3>
+    <p class="price">"£{puzzle.price(pieces)}"</p>
+    <p class="verdict">{verdict(puzzle, pieces)}</p>
+    <label>
+      <input type="checkbox" role="switch" checked={edit @shows_seams}/>"Show the seams"
+    </label>
+    <footer>
+      <button class.primary={pieces > puzzle.target} on.click={on.again()}>"Cut it again"</button>
+      if next is some(remnant) {
+        <a class="button" class.primary={pieces <= puzzle.target} href="?remnant={remnant.id}">
+          "Next remnant"<Icon name={icons.arrow_right}/>
+        </a>
+      }
+    </footer>
+  </section>
+}
+
+fn verdict(puzzle: Puzzle, pieces: Int) -> Text {
+  if pieces < puzzle.target {
+    return "Only {pieces} pieces. You’ve beaten the mill’s own cutter."
+  }
+
+  if pieces == puzzle.target { return "Made in {pieces} pieces, right on target." }
+  "Made in {pieces} pieces. In {puzzle.target} it would fetch £{puzzle.price(puzzle.target)}."
+}
