@@ -122,4 +122,188 @@ pub const remnants: List<Remnant> = [
       bbb..... | aaaaaa
       """,
   },
+  Remnant {
+    id: "oneway",
+    title: "One-Way Cloth",
+    cloth: :heather,
+    note: "These colors run in a ring of three, so a piece that’s turned round reads backward.",
+    sketch: """
+      ..cccc. | bbbbbb
+      bbbbbb. | bbbbbb
+      bbbbbb. | bbcccc
+      bb..aaa | bbbbbb
+      bbbbbb. | bbbbbb
+      bbbbbb. | baaabb
+      b...bb. |
+      """,
+  },
+  Remnant {
+    id: "berries",
+    title: "Rowan and Cream",
+    cloth: :rowan,
+    note: "The red comes round every third check, and it reads the same from either end.",
+    sketch: """
+      aaaaaaa. | aaaaaaa
+      aaaaaaa. | aaaaaaa
+      aaaa..a. | aaaaBBa
+      aaabbbbb | aaaBBBB
+      aaabbbbb | aaaBBBB
+      aa.bbbb. | aaBBBBB
+      aa.bbbb. | aaBBBBB
+      ....bb.. |
+      """,
+  },
+  Remnant {
+    id: "stair",
+    title: "The Long Stair",
+    cloth: :shepherd,
+    note: "A long way down. Count the treads before you cut.",
+    sketch: """
+      bb........ | bbaaaaaa
+      bbbb...... | bbbbaaaa
+      bbbbaaaaaa | bbbbaaaa
+      bbbb..aaaa | bbbbaaaa
+      bbbbbbaaaa | bbbbbbaa
+      bbbbbbaaaa | bbbbbbaa
+      bbbbbbbbaa | bbbbbbbb
+      bbbbbbbbaa | bbbbbbbb
+      """,
+  },
+  Remnant {
+    id: "ghillie",
+    title: "The Ghillie’s Offcut",
+    cloth: :gun_club,
+    note: "A repeat of four leaves a piece very few places to go.",
+    sketch: """
+      .....bbb. | aaaaaBBB
+      aaaaabbb. | aaaaBBBB
+      aaaa.bbb. | aaaaBBBB
+      aaaa.bbb. | aaaaaBBB
+      aaaaabbb. | aaaaaBBB
+      aaaaabbbb | aaaaaBBB
+      aaaaabbbb | aaaaaBBB
+      aaaaabbb. | aaaaaBBB
+      aaaaa.... |
+      """,
+  },
+  Remnant {
+    id: "comb",
+    title: "The Wool Comb",
+    cloth: :machair,
+    note: "Teeth that have come apart can mesh again one tooth along.",
+    sketch: """
+      bbbbbbb.. | bbbbbbb
+      b.bababa. | bababab
+      b.baba.aa | bababaa
+      b.baba.aa | bababaa
+      ..aaaaaaa | aaaaaaa
+      ..aaaaaaa | aaaaaaa
+      ..aaaaaaa | aaaaaaa
+      """,
+  },
+  Remnant {
+    id: "crofts",
+    title: "Three Crofts",
+    cloth: :harbor,
+    note: "Two pieces would do if the weave didn’t matter. It does.",
+    sketch: """
+      .....bbb | aaabbb
+      .....bbb | aaabbb
+      ccaaabbb | ccabbb
+      ccaaa.bb | ccaabb
+      cccca.bb | ccccbb
+      ccccaabb | ccccbb
+      """,
+  },
+  Remnant {
+    id: "sieve",
+    title: "The Sieve",
+    cloth: :shepherd,
+    note: "Two holes, and a way through that visits both.",
+    sketch: """
+      b.aaaaaaaa | aaaaaaaa
+      bbaaaaaaaa | aaaaaaaa
+      b..aaaaaaa | baaaaaaa
+      bbbbaaaaaa | bbaaaaaa
+      bbbaaaaaaa | baaaaaaa
+      bbbbbbaaaa | bbbbaaaa
+      .....aaaaa | bbbaaaaa
+      ........aa | bbbbbbaa
+      """,
+  },
+  Remnant {
+    id: "hedge",
+    title: "Rowan Hedge",
+    cloth: :rowan,
+    note: "Most of this rug is made already. The trouble is all down the sides.",
+    sketch: """
+      ..aaaa.... | aaaabbCC
+      ..aaaacc.. | aaaabbCC
+      ..aaaacc.. | aaaabbCC
+      bbaaaaccaa | aaaabbaa
+      bbaaaa..aa | aaaabbaa
+      bbaaaaaaaa | aaaaaaaa
+      bbaaaaaaaa | aaaaaaaa
+      bbaaaaaaaa | aaaaaaaa
+      """,
+  },
+  Remnant {
+    id: "dyke",
+    title: "Drystone Dyke",
+    cloth: :machair,
+    note: "Four stones to lay, and no mortar.",
+    sketch: """
+      ....aaaa | aaaabb
+      .dddaaaa | aaaabb
+      cccc..bb | ccccbb
+      ccccccbb | cccccc
+      ccccccbb | cccccc
+      ccc..... | cccddd
+      """,
+  },
+  Remnant {
+    id: "tide",
+    title: "Spring Tide",
+    cloth: :tide,
+    note: "Nothing here can be turned against the others. Everything has to slide.",
+    sketch: """
+      ..bbbbbbb | bbbbbbb
+      ccb..bbbb | bccbbbb
+      ccc..abbb | acccbbb
+      ..cccaaab | aaacccb
+      ccc..abbb | acccbbb
+      ccc..abbb | acccbbb
+      ccc..abbb | acccbbb
+      """,
+  },
+  Remnant {
+    id: "peat",
+    title: "The Peat Stack",
+    cloth: :gun_club,
+    note: "A small remnant with a long repeat, and hardly a straight edge on it.",
+    sketch: """
+      .bbbc.c. | CCCbbb
+      bbbbccc. | CCbbbb
+      bbbb.cc. | CCbbbb
+      .bbb.cc. | CCCbbb
+      .bbaccca | CaCbba
+      ..aaaaaa | aaaaaa
+      """,
+  },
+  Remnant {
+    id: "laird",
+    title: "The Laird’s Rug",
+    cloth: :estate,
+    note: "The best cloth in the mill. Take your time.",
+    sketch: """
+      .ccc.aaaa. | aaaaCCCC
+      .ccccaaaaa | aaaaaCCC
+      ccc..aaaaa | aaaaaCCC
+      ccc..aaab. | aaaCCCCb
+      ccccbaaab. | aaabCCCb
+      .bbbbbbbb. | bbbbbbbb
+      .bbbbbbbb. | bbbbbbbb
+      .bbbbbbbb. | bbbbbbbb
+      """,
+  },
 ]
