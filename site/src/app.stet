@@ -1,13 +1,16 @@
 import router
 import site
 import ./book
+import ./saved
 import ./tweed
 import ./workroom { Workroom }
 
 const config = site.Config { base: "./" }
 
-// An address that names no remnant gets the first.
-live place = book.remnants.find_where(remnant => remnant.id == router.query("remnant")) else 0
+// An address that names no remnant gets the one that was last worked on, or else the first.
+var resumed = saved.ledger.value.last_worked
+live wanted = router.query("remnant") else @resumed
+live place = book.remnants.find_where(remnant => remnant.id == @wanted) else 0
 live remnant = book.remnants[@place]
 
 view Page() {

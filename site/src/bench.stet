@@ -27,13 +27,19 @@ pub type Bench {
   gesture: Gesture = :idle,
 }
 
-pub fn Bench.new(take puzzle: Puzzle) -> Bench {
+pub fn Bench.new(take puzzle: Puzzle, take saved: Work? = none) -> Bench {
   mat = Mat.for_puzzle(puzzle)
-  Bench { work: puzzle.uncut(mat.home), puzzle, mat }
+  work = saved else puzzle.uncut(mat.home)
+  Bench { tool: if work.pieces().size > 1 { :move } else { :cut }, work, puzzle, mat }
 }
 
 pub fn Bench.is_idle(self) -> Bool { @gesture is :idle }
 pub fn Bench.is_carrying(self) -> Bool { @gesture is :carrying(_) }
+
+// The work as it stands, leaving out a move that hasn't been finished.
+pub fn Bench.settled_work(self) -> Work {
+  if @gesture is :carrying(carry) { carry.before } else { @work }
+}
 
 pub fn Bench.is_untouched(self) -> Bool { @work == @puzzle.uncut(@mat.home) }
 pub fn Bench.can_turn(self) -> Bool { @tool == :move and @chosen is not none }

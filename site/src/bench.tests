@@ -101,7 +101,8 @@ test "whatever the hand does, all of the cloth stays on the mat" (which: u8, ste
       :start_over => bench.start_over()
     }
 
-    expect bench.mat.holds(bench.work) and bench.work.lay.keys() == start.lay.keys()
+    expect bench.work.patches().all(patch => bench.mat.area.has(patch.square))
+    expect bench.work.lay.keys() == start.lay.keys()
   }
 
   bench.cancel()

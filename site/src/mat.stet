@@ -38,4 +38,8 @@ pub fn Mat.lay(self, edit work: Work, cell: Cell, square: Cell, turn: Turn) {
   work.move(cell, Placement.putting(cell, square.plus(nudge), turn))
 }
 
-pub fn Mat.holds(self, work: Work) -> Bool { work.patches().all(patch => @area.has(patch.square)) }
+// Whether a cell that's laid in this way is on the mat. It's safe for any placement at all.
+pub fn Mat.holds(self, cell: Cell, placement: Placement) -> Bool {
+  turned = placement.turn.apply(cell)
+  Area { first: @area.first.minus(turned), last: @area.last.minus(turned) }.has(placement.shift)
+}

@@ -1,13 +1,13 @@
 // The screen on which one remnant is worked.
 import ./advice { advise }
 import ./ticket { Ticket }
-import ./bench { Bench }
 import ./book { Remnant }
+import ./saved
 import ./table { Table }
 import ./toolbar { Toolbar }
 
 pub view Workroom(remnant: Remnant, number: Int, next: Remnant?) {
-  var bench = Bench(remnant.puzzle())
+  var bench = saved.open(remnant)
   var shows_seams = false
 
   live pieces = @bench.work.pieces().size
@@ -18,6 +18,17 @@ pub view Workroom(remnant: Remnant, number: Int, next: Remnant?) {
   // Until there are enough pieces for a rug, the price is that of one that meets the target.
   live price =
     @bench.puzzle.price(if @is_sewn { @pieces } else { max(@pieces, @bench.puzzle.target) })
+
+  live settled = @bench.settled_work()
+
+  task save {
+    restart on @settled
+
+    // Only looking at a remnant mustn't overwrite what another tab has done to it.
+    if @bench.history.can_undo() or @bench.history.can_redo() {
+      saved.record(remnant.id, @bench.puzzle, @settled)
+    }
+  }
 
   task hide_seams {
     restart on @is_sewn

@@ -1,0 +1,18 @@
+// Keeps the ledger in the browser.
+import storage
+import ./bench { Bench }
+import ./book { Remnant }
+import ./ledger { Ledger }
+import ./puzzle { Puzzle }
+import ./work { Work }
+
+pub live ledger = storage.slot("tweed-ledger", Ledger {})
+
+pub fn open(remnant: Remnant) -> Bench {
+  puzzle = remnant.puzzle()
+  Bench(puzzle, saved: @ledger.value.work_on(remnant.id, puzzle))
+}
+
+pub fn record(id: Str, puzzle: Puzzle, work: Work) {
+  @ledger.change(it => it.record(id, puzzle, work))
+}

@@ -1,0 +1,41 @@
+import test_tabs { css, open_blank_tab, open_tab }
+import ./helpers { cut_the_corner, figures, finish_the_darn, frame_the_body, span, swipe }
+
+with test_tabs
+
+test "the work is still there after a reload, but a piece in the hand goes back" {
+  tab = open_tab("/")
+  cut_the_corner(tab)
+  frame_the_body(tab)
+  tab.point_at(css("#table"), -3.5, 2.5)
+  tab.pointer_down()
+  tab.point_at(css("#table"), -6.5, 0.5)
+  tab.reload()
+  expect span(tab, 0) == [0, 0, 5, 5] and span(tab, 1) == [-4, 2, 2, 2]
+}
+
+test "the page reopens on the remnant that was last worked on" {
+  tab = open_tab("/?remnant=drawer")
+  swipe(tab, [(-7.0, 0.0), (-7.0, 4.0)])
+  tab.visit("/")
+  expect tab.has_text(css("h2"), "The Drawer") and figures(tab)[0] == "2"
+}
+
+test "two tabs keep their own remnants, and neither loses the other's work" {
+  first = open_tab("/")
+  second = open_tab("/?remnant=drawer")
+  swipe(second, [(-7.0, 0.0), (-7.0, 4.0)])
+  expect first.has_text(css("h2"), "A Plain Darn")
+  finish_the_darn(first)
+  second.reload()
+  expect figures(second)[0] == "2"
+  second.visit("/?remnant=darn")
+  expect second.count(css(".ticket")) == 1
+}
+
+test "a ledger that can't be read, or an unknown remnant, starts the book afresh" {
+  tab = open_blank_tab()
+  tab.store(:local, "tweed-ledger", "moth-eaten")
+  tab.visit("/?remnant=silk")
+  expect tab.has_text(css("h2"), "A Plain Darn") and figures(tab) == ["1", "2", "£75"]
+}
