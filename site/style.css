@@ -9,6 +9,7 @@
   --broken-checks: #ff6b5e;
   --broken-weave: #6fe0ff;
   --paper: light-dark(#f4ecdb, #171412);
+  --primary-text: light-dark(#853c18, #e9a47e);
   --muted: light-dark(#e9dec6, #2a2420);
   --secondary: light-dark(#fbf6ea, #2a2420);
   --accent: light-dark(#e9dec6, #2a2420);
@@ -30,3 +31,7 @@ body { background: var(--paper) }
 
 .masthead { display: flex; align-items: center; gap: 0.25rem; min-height: 2.5rem }
 .masthead h1 { margin: 0 auto 0 0; font-size: 1rem; letter-spacing: 0.14em; text-transform: uppercase; color: var(--primary-text) }
+
+dialog { background: var(--paper) }
+dialog > header { display: flex; align-items: start; justify-content: space-between; gap: 1rem }
+dialog h2 { font: 700 1.6rem/1.2 var(--font-heading) }

@@ -1,7 +1,9 @@
+import icons { Icon }
 import router
 import site
 import ./book
 import ./saved
+import ./shelf { Shelf }
 import ./tweed
 import ./workroom { Workroom }
 
@@ -14,14 +16,25 @@ live place = book.remnants.find_where(remnant => remnant.id == @wanted) else 0
 live remnant = book.remnants[@place]
 
 view Page() {
+  var shows_shelf = false
+
   <div class="page">
     <tweed.Looms/>
-    <header class="masthead"><h1>"Recut the Checked Tweed"</h1></header>
+    <header class="masthead">
+      <h1>"Recut the Checked Tweed"</h1>
+      <button class="ghost" on.click={@shows_shelf = true}>
+        <Icon name={icons.layout_grid}/>"Remnants"
+      </button>
+    </header>
     <Workroom
       key={@remnant.id}
       remnant={@remnant}
       number={@place + 1}
       next={book.remnants.get(@place + 1)}
+      on.browse={@shows_shelf = true}
     />
+    if @shows_shelf {
+      <Shelf current={@remnant.id} on.close={@shows_shelf = false}/>
+    }
   </div>
 }

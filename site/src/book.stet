@@ -216,10 +216,10 @@ pub const remnants: List<Remnant> = [
       """,
   },
   Remnant {
-    id: "sieve",
-    title: "The Sieve",
+    id: "ragged",
+    title: "The Ragged Edge",
     cloth: :shepherd,
-    note: "Two holes, and a way through that visits both.",
+    note: "A nick, a hole, and a cut that has to visit both.",
     sketch: """
       b.aaaaaaaa | aaaaaaaa
       bbaaaaaaaa | aaaaaaaa

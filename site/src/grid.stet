@@ -120,6 +120,11 @@ pub fn Area.width(self) -> Int { @last.x - @first.x + 1 }
 pub fn Area.height(self) -> Int { @last.y - @first.y + 1 }
 pub fn Area.middle(self) -> Cell { @first.plus(Cell { x: @width() / 2, y: @height() / 2 }) }
 
+pub fn Area.grown(self, margin: Int) -> Area {
+  step = Cell { x: margin, y: margin }
+  Area { first: @first.minus(step), last: @last.plus(step) }
+}
+
 pub fn Area.has(self, cell: Cell) -> Bool {
   @first.x <= cell.x <= @last.x and @first.y <= cell.y <= @last.y
 }

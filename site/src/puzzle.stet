@@ -55,7 +55,7 @@ pub fn Puzzle.cells(self) -> List<Cell> { @solution.lay.keys() }
 pub fn Puzzle.moth_holes(self) -> List<Cell> {
   cells = @cells()
   bounds = Area.around(cells)
-  around = Area { first: bounds.first.left().above(), last: bounds.last.right().below() }
+  around = bounds.grown(1)
   var open: List<Cell> = [around.first], visited = 0
   while visited < open.size {
     for next in open[visited].neighbors() {

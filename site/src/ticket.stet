@@ -3,7 +3,14 @@ import icons { Icon }
 import ./book { Remnant }
 import ./puzzle { Puzzle }
 
-pub view Ticket(puzzle: Puzzle, pieces: Int, next: Remnant?, edit shows_seams: Bool, on.again) {
+pub view Ticket(
+  puzzle: Puzzle,
+  pieces: Int,
+  next: Remnant?,
+  edit shows_seams: Bool,
+  on.again,
+  on.browse,
+) {
   <section class="ticket light" aria-label="Price tag">
     <h3>"Handwoven lap rug"</h3>
     <p class="price">"£{puzzle.price(pieces)}"</p>
@@ -17,6 +24,10 @@ pub view Ticket(puzzle: Puzzle, pieces: Int, next: Remnant?, edit shows_seams: B
         <a class="button" class.primary={pieces <= puzzle.target} href="?remnant={remnant.id}">
           "Next remnant"<Icon name={icons.arrow_right}/>
         </a>
+      } else {
+        <button class.primary={pieces <= puzzle.target} on.click={on.browse()}>
+          "See your rugs"
+        </button>
       }
     </footer>
   </section>

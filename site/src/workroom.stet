@@ -6,7 +6,7 @@ import ./saved
 import ./table { Table }
 import ./toolbar { Toolbar }
 
-pub view Workroom(remnant: Remnant, number: Int, next: Remnant?) {
+pub view Workroom(remnant: Remnant, number: Int, next: Remnant?, on.browse) {
   var bench = saved.open(remnant)
   var shows_seams = false
 
@@ -66,6 +66,7 @@ pub view Workroom(remnant: Remnant, number: Int, next: Remnant?) {
           next={next}
           shows_seams={edit @shows_seams}
           on.again={@bench.start_over()}
+          on.browse={on.browse()}
         />
       }
     </div>
