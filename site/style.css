@@ -6,13 +6,14 @@
   --mat: #1d2826;
   --chalk: #f3ecd9;
   --gold: #ffd166;
+  --hint: #ffc4ec;
   --broken-checks: #ff6b5e;
   --broken-weave: #6fe0ff;
   --paper: light-dark(#f4ecdb, #171412);
   --primary-text: light-dark(#853c18, #e9a47e);
-  --muted: light-dark(#e9dec6, #2a2420);
+  --muted: light-dark(#ece2cc, #2a2420);
   --secondary: light-dark(#fbf6ea, #2a2420);
-  --accent: light-dark(#e9dec6, #2a2420);
+  --accent: light-dark(#ece2cc, #2a2420);
   --border: light-dark(#dbcdb0, #39312b);
   --font-heading: "Iowan Old Style", "Palatino Linotype", Palatino, Georgia, "Liberation Serif", serif;
 }

@@ -43,6 +43,7 @@ fn fault(found: Inspection, side: Int) -> Advice? {
 fn next_step(bench: Bench, found: Inspection) -> Text {
   is_frame_empty = found.bare.size == bench.puzzle.side * bench.puzzle.side
   match bench.tool {
+    :cut if not bench.chalked_cuts().is_empty() => "Drag along the pink chalk to cut the cloth."
     :cut if bench.work.cuts.is_empty() =>
       "Drag along the lines between the checks to cut the cloth."
     :cut => "Cut from edge to edge, or by way of a hole, to free a piece."
@@ -50,4 +51,10 @@ fn next_step(bench: Bench, found: Inspection) -> Text {
     :move if is_frame_empty => "Drag the cloth into the chalk square. Tap a piece to turn it."
     :move => "{found.bare.size.with_noun("square is", "squares are")} still bare."
   }
+}
+
+// What the chalk on the table means.
+pub fn caption(bench: Bench) -> Text {
+  is_used_up = bench.hint is :some_cuts | :all_cuts and bench.chalked_cuts().is_empty()
+  if is_used_up { "You’ve made every cut that was chalked." } else { bench.hint.caption }
 }

@@ -1,6 +1,7 @@
 // A remnant that's being worked on, and what the player's hand is doing to it.
 import extra/undo
 import ./grid { Area, Cell, Edge, Placement, Turn }
+import ./hint { Hint }
 import ./mat { Mat }
 import ./point { Point }
 import ./puzzle { Puzzle }
@@ -24,6 +25,7 @@ pub type Bench {
   pub readonly tool: Tool = :cut,
   pub readonly chosen: Cell? = none,  // The cell that the chosen piece turns about.
   pub readonly history: undo.History<Work> = undo.History<Work>.new(),
+  pub hint: Hint = :unasked,
   gesture: Gesture = :idle,
 }
 
@@ -47,6 +49,11 @@ pub fn Bench.can_turn(self) -> Bool { @tool == :move and @chosen is not none }
 // The lines that would be cut or mended if the player let go now.
 pub fn Bench.traced_lines(self) -> List<Edge> {
   if @gesture is :tracing(stroke) { stroke.lines() } else { [] }
+}
+
+// The cuts that are chalked on the cloth, and haven't been made yet.
+pub fn Bench.chalked_cuts(self) -> List<Edge> {
+  @hint.cuts(@puzzle).filter(cut => not @work.cuts.has(cut))
 }
 
 pub fn Bench.choose_tool(edit self, tool: Tool) {

@@ -1,10 +1,11 @@
 // Draws one piece of cloth. Its shapes are in the cloth's coordinates, and a transform lays it.
+import ./chalk { Chalk }
 import ./cloths { Cloth }
-import ./grid { Area, Cell, Placement }
+import ./grid { Area, Cell, Edge, Placement }
 import ./paths
 import ./work { Work }
 
-pub view Piece(cells: [Cell], work: Work, cloth: Cloth, is_chosen: Bool) {
+pub view Piece(cells: [Cell], work: Work, cloth: Cloth, is_chosen: Bool, chalked: [Edge]) {
   live placement = work.lay.get(cells[0]) else Placement {}
   live border = paths.border(cells)
   live raw_edges = @border.filter(edge => not work.cuts.has(edge))
@@ -26,6 +27,7 @@ pub view Piece(cells: [Cell], work: Work, cloth: Cloth, is_chosen: Bool) {
       <path class="cloth" d={paths.squares(cells)} fill="url(#tweed-{Int(cloth)})"/>
       <path class="cuts" d={paths.lines(@cut_edges)}/>
       <path class="outline" d={paths.lines(@border)}/>
+      <Chalk edges={chalked.filter(edge => cells.has(edge.first))}/>
     </g>
   </g>
 }

@@ -10,7 +10,14 @@ pub live ledger = storage.slot("tweed-ledger", Ledger {})
 
 pub fn open(remnant: Remnant) -> Bench {
   puzzle = remnant.puzzle()
-  Bench(puzzle, saved: @ledger.value.work_on(remnant.id, puzzle))
+  var bench = Bench(puzzle, saved: @ledger.value.work_on(remnant.id, puzzle))
+
+  // A newcomer's first cut is chalked for them.
+  if @ledger.value.drafts.is_empty() and remnant.id == book.remnants[0].id {
+    bench.hint = :all_cuts
+  }
+
+  bench
 }
 
 pub fn record(id: Str, puzzle: Puzzle, work: Work) {

@@ -3,8 +3,9 @@ import ./bench { Bench, pile }
 import ./blanket { Blanket }
 import ./marks { Marks }
 import ./rug { Inspection }
+import ./chalk { Chalk }
 import ./cloths { Cloth }
-import ./grid { Cell }
+import ./grid { Cell, Edge }
 import ./paths
 import ./piece { Piece }
 import ./point { Point }
@@ -21,6 +22,7 @@ pub view Table(
   var pointer: Int? = none
 
   live viewport = Viewport.around(@bench.mat.area)
+  live chalked: List<Edge> = if is_sewn { [] } else { @bench.chalked_cuts() }
   live pieces = pile(@bench.work)
 
   fn point_of(event: PointerEvent) -> Point {
@@ -64,10 +66,12 @@ pub view Table(
         cells={cells}
         work={@bench.work}
         cloth={cloth}
+        chalked={@chalked}
         is_chosen={@bench.can_turn() and not is_sewn and cells.any(cell => cell == @bench.chosen)}
       />
     }
     <Marks found={found} side={@bench.puzzle.side}/>
+    if not is_sewn { <Chalk edges={@bench.hint.seams(@bench.puzzle)}/> }
     if is_sewn {
       <g class="finish">
         <Blanket cloth={cloth} side={@bench.puzzle.side} placement={@bench.work.lay.value_at(0)}/>

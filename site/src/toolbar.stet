@@ -33,6 +33,12 @@ pub view Toolbar(edit bench: Bench, is_sewn: Bool) {
         disabled={@bench.is_untouched()}
         on.click={@bench.start_over()}
       />
+      <Action
+        icon={icons.lightbulb}
+        label={@bench.hint.next_label}
+        disabled={is_sewn}
+        on.click={@bench.hint = @bench.hint.next()}
+      />
     </div>
   </div>
 }

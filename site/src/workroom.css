@@ -23,3 +23,5 @@ dd { margin: 0; font: 600 1.7rem/1.15 var(--font-heading) }
 .advice:not(.tone-plain)::before { content: ""; flex: none; width: 0.8rem; height: 0.8rem; border: 2px solid var(--mat); border-radius: 50%; background: var(--broken-checks) }
 .advice.tone-weave::before { background: var(--broken-weave) }
 .advice.tone-good::before { background: #8fbf6a }
+
+.caption { position: absolute; inset: 0.45rem 1rem auto; margin: 0; font: italic 1rem var(--font-heading); color: var(--hint); pointer-events: none }

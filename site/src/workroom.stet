@@ -1,5 +1,5 @@
 // The screen on which one remnant is worked.
-import ./advice { advise }
+import ./advice { advise, caption }
 import ./ticket { Ticket }
 import ./book { Remnant }
 import ./saved
@@ -59,6 +59,9 @@ pub view Workroom(remnant: Remnant, number: Int, next: Remnant?, on.browse) {
         is_sewn={@is_sewn}
         shows_seams={@shows_seams}
       />
+      if not @is_sewn {
+        <p class="caption" aria-live="polite">{caption(@bench)}</p>
+      }
       if @is_sewn {
         <Ticket
           puzzle={@bench.puzzle}
