@@ -2,6 +2,7 @@ import icons { Icon }
 import router
 import site
 import ./book
+import ./help { Help }
 import ./saved
 import ./shelf { Shelf }
 import ./tweed
@@ -15,26 +16,29 @@ live wanted = router.query("remnant") else @resumed
 live place = book.remnants.find_where(remnant => remnant.id == @wanted) else 0
 live remnant = book.remnants[@place]
 
-view Page() {
-  var shows_shelf = false
+type Sheet = shelf | help
 
-  <div class="page">
+var sheet: Sheet? = none
+
+view Page() {
+  <Workroom
+    key={@remnant.id}
+    remnant={@remnant}
+    number={@place + 1}
+    next={book.remnants.get(@place + 1)}
+    on.browse={@sheet = :shelf}
+  >
     <tweed.Looms/>
     <header class="masthead">
       <h1>"Recut the Checked Tweed"</h1>
-      <button class="ghost" on.click={@shows_shelf = true}>
-        <Icon name={icons.layout_grid}/>"Remnants"
+      <button class="ghost" on.click={@sheet = :shelf}>
+        <Icon name={icons.layout_grid}/><span>"Remnants"</span>
+      </button>
+      <button class="ghost" on.click={@sheet = :help}>
+        <Icon name={icons.circle_question_mark}/><span>"How to play"</span>
       </button>
     </header>
-    <Workroom
-      key={@remnant.id}
-      remnant={@remnant}
-      number={@place + 1}
-      next={book.remnants.get(@place + 1)}
-      on.browse={@shows_shelf = true}
-    />
-    if @shows_shelf {
-      <Shelf current={@remnant.id} on.close={@shows_shelf = false}/>
-    }
-  </div>
+    if @sheet == :shelf { <Shelf current={@remnant.id} on.close={@sheet = none}/> }
+    if @sheet == :help { <Help on.close={@sheet = none}/> }
+  </Workroom>
 }

@@ -68,6 +68,18 @@ fn Bench.top_cell(self, square: Cell) -> Cell? {
   pile(@work).flat_map(piece => piece).last_where(cell => @work.square_of(cell) == square)
 }
 
+// Where the keyboard's cursor points: the hand takes a square by its middle, and the other tools go
+// from corner to corner.
+pub fn Bench.aim(self, cursor: Cell) -> Point {
+  if @tool == :move { Point.middle_of(cursor) } else { Point.at(cursor) }
+}
+
+pub fn Bench.within_reach(self, cursor: Cell) -> Cell {
+  (first, last) = (@mat.area.first, @mat.area.last)
+  extra = if @tool == :move { 0 } else { 1 }
+  Cell { x: cursor.x.clamp(first.x, last.x + extra), y: cursor.y.clamp(first.y, last.y + extra) }
+}
+
 pub fn Bench.press(edit self, point: Point) {
   @cancel()
   if @tool != :move {
@@ -94,13 +106,13 @@ pub fn Bench.drag(edit self, point: Point) {
   }
 }
 
-// Ends the gesture, and keeps what it did. A tap on a piece turns it.
-pub fn Bench.release(edit self) {
+// Ends the gesture, and keeps what it did. A tap on a piece turns it, unless `taps` is false.
+pub fn Bench.release(edit self, taps: Bool = true) {
   match replace(edit @gesture, :idle) {
     :idle => {}
     :tracing(stroke) => @finish_stroke(stroke)
     :carrying(carry) => {
-      if carry.is_tap { @turn_about(carry.cell) }
+      if taps and carry.is_tap { @turn_about(carry.cell) }
       @remember(carry.before)
     }
   }

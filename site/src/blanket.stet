@@ -1,24 +1,17 @@
 // Draws a finished rug, with its fringe, from 0, 0.
 import ./cloths { Cloth }
-import ./grid { Area, Cell, Placement }
-import ./paths
+import ./grid { Area, Placement }
 import ./sett { Yarn, threads_per_cell }
+import ./tweed { Yardage }
 
 // Any one piece's placement gives the pattern of the whole rug, as unbroken.stet proves.
 pub view Blanket(cloth: Cloth, side: Int, placement: Placement) {
-  live cells = Area.of_size(side, side).cells().map(square => placement.cell_at(square))
-
   <g class="fringe">
     for thread, yarn in yarns_across(cloth, side, placement) key thread {
       if thread % 2 == 1 { <path d={tassels(thread, side)} stroke={yarn.color}/> }
     }
   </g>
-  <path
-    class="rug"
-    d={paths.squares(@cells)}
-    transform="translate({placement.shift.x} {placement.shift.y}) rotate({90 * Int(placement.turn)} 0.5 0.5)"
-    fill="url(#tweed-{Int(cloth)})"
-  />
+  <g class="rug"><Yardage area={Area.of_size(side, side)} cloth={cloth} placement={placement}/></g>
 }
 
 fn yarns_across(cloth: Cloth, side: Int, placement: Placement) -> List<Yarn> {

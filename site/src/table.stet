@@ -1,37 +1,27 @@
-// The cutting table: it draws the bench, and passes on what the pointer does.
-import ./bench { Bench, pile }
-import ./blanket { Blanket }
-import ./marks { Marks }
-import ./rug { Inspection }
-import ./chalk { Chalk }
-import ./cloths { Cloth }
-import ./grid { Cell, Edge }
-import ./paths
-import ./piece { Piece }
+// The picture of the table, which passes on to the bench what the pointer and the arrow keys do.
+import ./bench { Bench }
+import ./grid { Area, Cell }
 import ./point { Point }
 import ./viewport { Viewport }
 
-pub view Table(
-  edit bench: Bench,
-  cloth: Cloth,
-  found: Inspection,
-  is_sewn: Bool,
-  shows_seams: Bool,
-) {
+pub view Table(edit bench: Bench, is_locked: Bool, children: view()) {
   // Only the pointer that began a gesture can go on with it, so a second finger does nothing.
   var pointer: Int? = none
 
+  // The keyboard has a pointer of its own, which appears when it's first used.
+  var cursor: Cell? = none
+
   live viewport = Viewport.around(@bench.mat.area)
-  live chalked: List<Edge> = if is_sewn { [] } else { @bench.chalked_cuts() }
-  live pieces = pile(@bench.work)
+  live is_pointer_busy = @pointer is not none and not @bench.is_idle()
 
   fn point_of(event: PointerEvent) -> Point {
     @viewport.point_at(Point { x: event.x, y: event.y }, event.width, event.height)
   }
 
   fn press(event: PointerEvent) {
-    if is_sewn or event.button != 0 or (@pointer is not none and not @bench.is_idle()) { return }
+    if is_locked or @is_pointer_busy or event.button != 0 { return }
     @pointer = event.id
+    @cursor = none
     @bench.press(point_of(event))
   }
 
@@ -41,55 +31,50 @@ pub view Table(
     if is_canceled { @bench.cancel() } else { @bench.release() }
   }
 
+  fn press_key(event: KeyEvent) {
+    if is_locked or @is_pointer_busy or event.ctrl or event.meta or event.alt { return }
+    is_press = event.key == " " or event.key == "Enter"
+    step = arrow(event.key)
+    if not is_press and step is none { return }
+    event.prevent_default()
+
+    cell =
+      @bench.within_reach((@cursor else @bench.mat.home.shift).plus(step else Cell { x: 0, y: 0 }))
+    @cursor = cell
+    @bench.drag(@bench.aim(cell))
+    if not is_press or event.repeat { return }
+    if @bench.is_idle() { @bench.press(@bench.aim(cell)) } else { @bench.release(taps: false) }
+  }
+
   <svg
     id="table"
     class="tool-{@bench.tool.name}"
-    class.sewn={is_sewn}
-    class.seamless={is_sewn and not shows_seams}
-    class.carrying={@bench.is_carrying()}
+    class.locked={is_locked}
+    class.busy={not @bench.is_idle()}
     viewBox={@viewport.view_box()}
-    role="img"
-    aria-label="Cutting table"
+    role="application"
+    aria-label="Cutting table. The arrow keys move, and Space takes hold or lets go."
+    tabindex="0"
+    autofocus
     on.pointerdown={press(event)}
     on.pointermove={if @pointer == event.id { @bench.drag(point_of(event)) }}
     on.pointerup={let_go(event, false)}
     on.pointercancel={let_go(event, true)}
+    on.keydown={press_key(event)}
+    on.blur={if @pointer is none { @bench.cancel() }}
   >
-    <path class="grid" d={paths.squares(@bench.mat.area.cells())}/>
-    <rect class="frame" width={@bench.puzzle.side} height={@bench.puzzle.side}/>
-    <g transform="translate({@bench.mat.home.shift.x} {@bench.mat.home.shift.y})">
-      <path class="ghost" d={paths.lines(paths.border(@bench.puzzle.cells()))}/>
-      if @bench.puzzle.moth_holes().first() is some(hole) { <Moth cell={hole}/> }
-    </g>
-    for cells in @pieces key cells[0] {
-      <Piece
-        cells={cells}
-        work={@bench.work}
-        cloth={cloth}
-        chalked={@chalked}
-        is_chosen={@bench.can_turn() and not is_sewn and cells.any(cell => cell == @bench.chosen)}
-      />
+    children()
+    if not is_locked and @cursor is some(cell) {
+      spot = @bench.aim(@bench.within_reach(cell))
+      <circle class="cursor" cx={spot.x} cy={spot.y} r="0.2"/>
     }
-    <Marks found={found} side={@bench.puzzle.side}/>
-    if not is_sewn { <Chalk edges={@bench.hint.seams(@bench.puzzle)}/> }
-    if is_sewn {
-      <g class="finish">
-        <Blanket cloth={cloth} side={@bench.puzzle.side} placement={@bench.work.lay.value_at(0)}/>
-      </g>
-    }
-    <path class="trace-shadow" d={paths.lines(@bench.traced_lines())}/>
-    <path class="trace" d={paths.lines(@bench.traced_lines())}/>
   </svg>
 }
 
-view Moth(cell: Cell) {
-  <g
-    class="moth"
-    transform="translate({F64(cell.x) + 0.5} {F64(cell.y) + 0.52}) rotate(28) scale(0.034)"
-  >
-    <path class="wing" d="M0-5C-4-6-11 1-10 7C-7 9-2 8 0 3z"/>
-    <path class="wing" d="M0-5C4-6 11 1 10 7C7 9 2 8 0 3z"/>
-    <ellipse class="body" rx="1.6" ry="7"/>
-    <path class="feelers" d="M-.5-7Q-2-11-6-11M.5-7Q2-11 6-11M-8 4Q-5 5-3 3M8 4Q5 5 3 3"/>
-  </g>
+table arrow(key: Str) -> Cell? {
+  "ArrowLeft"  => Cell { x: -1, y: 0 }
+  "ArrowRight" => Cell { x: 1, y: 0 }
+  "ArrowUp"    => Cell { x: 0, y: -1 }
+  "ArrowDown"  => Cell { x: 0, y: 1 }
+  else         => none
 }

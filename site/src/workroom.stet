@@ -1,14 +1,21 @@
 // The screen on which one remnant is worked.
+import widgets/shortcuts
 import ./advice { advise, caption }
-import ./ticket { Ticket }
 import ./book { Remnant }
+import ./brief { Brief }
+import ./commands
 import ./saved
+import ./scene { Scene }
 import ./table { Table }
+import ./ticket { Ticket }
 import ./toolbar { Toolbar }
 
-pub view Workroom(remnant: Remnant, number: Int, next: Remnant?, on.browse) {
+// The children go above it. They're drawn here because only the page's outermost element hears keys
+// when nothing has the focus.
+pub view Workroom(remnant: Remnant, number: Int, next: Remnant?, on.browse, children: view()) {
   var bench = saved.open(remnant)
   var shows_seams = false
+  var listener = shortcuts.Listener()
 
   live pieces = @bench.work.pieces().size
   live found = @bench.puzzle.inspect(@bench.work)
@@ -36,44 +43,48 @@ pub view Workroom(remnant: Remnant, number: Int, next: Remnant?, on.browse) {
     @shows_seams = false
   }
 
-  <main>
-    <header>
-      <hgroup>
-        <h2>{remnant.title} <small>"No. {number} · {remnant.cloth.label}"</small></h2>
-        <p>{remnant.note}</p>
-      </hgroup>
-      <dl>
-        <div><dt>"Pieces"</dt><dd id="pieces">{@pieces}</dd></div>
-        <div><dt>"Target"</dt><dd id="target">{@bench.puzzle.target}</dd></div>
-        <div>
-          <dt>"Price"</dt>
-          <dd id="price">"£{@price}"</dd>
-        </div>
-      </dl>
-    </header>
-    <div class="mat">
-      <Table
-        bench={edit @bench}
-        cloth={remnant.cloth}
-        found={@found}
-        is_sewn={@is_sewn}
-        shows_seams={@shows_seams}
+  <div
+    class="page"
+    on.keydown={
+      if @listener.press(event, commands.all) is some(shortcut) {
+        commands.run(edit @bench, shortcut, @is_sewn)
+      }
+    }
+  >
+    children()
+    <main>
+      <Brief
+        remnant={remnant}
+        number={number}
+        pieces={@pieces}
+        target={@bench.puzzle.target}
+        price={@price}
       />
-      if not @is_sewn {
-        <p class="caption" aria-live="polite">{caption(@bench)}</p>
-      }
-      if @is_sewn {
-        <Ticket
-          puzzle={@bench.puzzle}
-          pieces={@pieces}
-          next={next}
-          shows_seams={edit @shows_seams}
-          on.again={@bench.start_over()}
-          on.browse={on.browse()}
-        />
-      }
-    </div>
-    <p class="advice tone-{@advice.tone.name}" role="status">{@advice.text}</p>
-    <Toolbar bench={edit @bench} is_sewn={@is_sewn}/>
-  </main>
+      <div class="mat">
+        <Table bench={edit @bench} is_locked={@is_sewn}>
+          <Scene
+            bench={@bench}
+            cloth={remnant.cloth}
+            found={@found}
+            is_sewn={@is_sewn}
+            shows_seams={@shows_seams}
+          />
+        </Table>
+        if @is_sewn {
+          <Ticket
+            puzzle={@bench.puzzle}
+            pieces={@pieces}
+            next={next}
+            shows_seams={edit @shows_seams}
+            on.again={@bench.start_over()}
+            on.browse={on.browse()}
+          />
+        } else {
+          <p class="caption" aria-live="polite">{caption(@bench)}</p>
+        }
+      </div>
+      <p class="advice tone-{@advice.tone.name}" role="status">{@advice.text}</p>
+      <Toolbar bench={edit @bench} is_sewn={@is_sewn}/>
+    </main>
+  </div>
 }

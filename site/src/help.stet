@@ -1,0 +1,66 @@
+// The rules, with a picture of each kind of seam.
+import icons { Icon }
+import widgets/dialog
+import widgets/shortcuts
+import ./cloths { Cloth }
+import ./commands
+import ./grid { Area, Cell, Placement }
+import ./sett { Match }
+import ./tweed { Yardage }
+
+const cloth = Cloth.harbor
+
+pub view Help(on.close) {
+  <dialog.Dialog class="help" aria-label="How to play" on.close={on.close()}>
+    <header>
+      <h2>"How to play"</h2>
+      <button class="ghost icon" aria-label="Close" on.click={on.close()}>
+        <Icon name={icons.x}/>
+      </button>
+    </header>
+    <p>
+      "Handwoven tweed is too precious to waste. Cut the remnant along its threads, then slide and "
+      "turn the pieces until they fill the chalk square. Every bit of sound cloth has to be used, "
+      "and it all stays face up."
+    </p>
+    <div class="samples">
+      <Sample right={Placement {}}/>
+      <Sample right={Placement { shift: Cell { x: 0, y: 1 } }}/>
+      <Sample right={Placement { turn: :quarter }}/>
+    </div>
+    <p>
+      "Fewer pieces fetch a better price, and every target has been met. You can cut a piece "
+      "wherever it lies, so try laying the whole remnant over the square to see what hangs off. "
+      "Mending and hints cost nothing."
+    </p>
+    <details>
+      <summary>"Keyboard"</summary>
+      <p>"On the table, the arrow keys move a cursor, and Space takes hold or lets go."</p>
+      <shortcuts.Sheet commands={commands.all}/>
+    </details>
+  </dialog.Dialog>
+}
+
+// Two pieces that meet down the middle. The caption is the game's own verdict on them.
+view Sample(right: Placement) {
+  live words = explain(cloth.sett().judge(Placement {}, right))
+
+  <figure>
+    <svg viewBox="0 0 4 3" aria-hidden="true">
+      <Yardage area={Area.of_size(2, 3)} placement={Placement {}} cloth={cloth}/>
+      <Yardage
+        area={Area { first: Cell { x: 2, y: 0 }, last: Cell { x: 3, y: 2 } }}
+        placement={right}
+        cloth={cloth}
+      />
+      <path class="seam" d="M2 0v3"/>
+    </svg>
+    <figcaption><strong>{@words.0}</strong>" {@words.1}"</figcaption>
+  </figure>
+}
+
+table explain(verdict: Match) -> (Str, Str) {
+  :perfect      => ("A good seam.", "The colors and the weave both carry on.")
+  :colors_break => ("The checks break.", "The stripes don’t line up.")
+  :weave_breaks => ("The weave breaks.", "A quarter turn makes it lean the other way.")
+}

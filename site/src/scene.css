@@ -1,0 +1,29 @@
+.grid { fill: none; stroke: var(--chalk); stroke-width: 0.02; opacity: 0.09 }
+.ghost { fill: none; stroke: var(--chalk); stroke-width: 0.03; opacity: 0.2 }
+
+.frame {
+  fill: rgb(255 255 255 / 0.06);
+  stroke: var(--chalk);
+  stroke-width: 0.05;
+  stroke-dasharray: 0.34 0.16;
+  stroke-dashoffset: 0.17;
+  stroke-linecap: round;
+}
+
+.trace, .trace-shadow { fill: none; stroke-linecap: round; pointer-events: none }
+.trace-shadow { stroke: var(--mat); stroke-width: 0.2 }
+.trace { stroke: white; stroke-width: 0.08 }
+.trace.mending { stroke: var(--gold) }
+
+.wing { fill: #d9c9a3 }
+.body { fill: #8d7650 }
+.feelers { fill: none; stroke: #a48d64; stroke-width: 0.7; stroke-linecap: round }
+
+/* Once the rug is sewn, the stitches show for a moment, and then fade with the chalk and the moth. */
+.finish { opacity: 0; transition: opacity 400ms }
+.seamless .finish { opacity: 1; animation: fade-in 1500ms 500ms ease-in-out backwards }
+.sewn :is(.frame, .ghost, .moth), .seamless :global(:is(.fray, .cuts, .stitches)) { opacity: 0; transition: opacity 1000ms 900ms }
+
+@keyframes fade-in {
+  from { opacity: 0 }
+}

@@ -1,0 +1,63 @@
+// Draws all that's on the cutting mat, in the table's own coordinates.
+import ./bench { Bench, pile }
+import ./blanket { Blanket }
+import ./chalk { Chalk }
+import ./cloths { Cloth }
+import ./grid { Cell, Edge }
+import ./marks { Marks }
+import ./mat { Mat }
+import ./paths
+import ./piece { Piece }
+import ./puzzle { Puzzle }
+import ./rug { Inspection }
+
+pub view Scene(bench: Bench, cloth: Cloth, found: Inspection, is_sewn: Bool, shows_seams: Bool) {
+  live pieces = pile(bench.work)
+  live chalked: List<Edge> = if is_sewn { [] } else { bench.chalked_cuts() }
+  live traced = paths.lines(bench.traced_lines())
+
+  <g class.sewn={is_sewn} class.seamless={is_sewn and not shows_seams}>
+    <Backdrop puzzle={bench.puzzle} mat={bench.mat}/>
+    for cells in @pieces key cells[0] {
+      <Piece
+        cells={cells}
+        work={bench.work}
+        cloth={cloth}
+        chalked={@chalked}
+        is_chosen={bench.can_turn() and not is_sewn and cells.any(cell => cell == bench.chosen)}
+      />
+    }
+    <Marks found={found} side={bench.puzzle.side}/>
+    if is_sewn {
+      <g class="finish">
+        <Blanket cloth={cloth} side={bench.puzzle.side} placement={bench.work.lay.value_at(0)}/>
+      </g>
+    } else {
+      <g class="layout"><Chalk edges={bench.hint.seams(bench.puzzle)}/></g>
+    }
+    <path class="trace-shadow" d={@traced}/>
+    <path class="trace" class.mending={bench.tool == :mend} d={@traced}/>
+  </g>
+}
+
+// The grid, the frame, and the outline of where the remnant first lay.
+view Backdrop(puzzle: Puzzle, mat: Mat) {
+  <path class="grid" d={paths.squares(mat.area.cells())}/>
+  <rect class="frame" width={puzzle.side} height={puzzle.side}/>
+  <g transform="translate({mat.home.shift.x} {mat.home.shift.y})">
+    <path class="ghost" d={paths.lines(paths.border(puzzle.cells()))}/>
+    if puzzle.moth_holes().first() is some(hole) { <Moth cell={hole}/> }
+  </g>
+}
+
+view Moth(cell: Cell) {
+  <g
+    class="moth"
+    transform="translate({F64(cell.x) + 0.5} {F64(cell.y) + 0.52}) rotate(28) scale(0.034)"
+  >
+    <path class="wing" d="M0-5C-4-6-11 1-10 7C-7 9-2 8 0 3z"/>
+    <path class="wing" d="M0-5C4-6 11 1 10 7C7 9 2 8 0 3z"/>
+    <ellipse class="body" rx="1.6" ry="7"/>
+    <path class="feelers" d="M-.5-7Q-2-11-6-11M.5-7Q2-11 6-11M-8 4Q-5 5-3 3M8 4Q5 5 3 3"/>
+  </g>
+}

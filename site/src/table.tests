@@ -1,0 +1,71 @@
+import test_tabs { BrowserTab, css, open_tab }
+import ./helpers { cut_the_corner, figures, finish_the_darn, span }
+
+with test_tabs
+
+fn press_all(tab: BrowserTab, keys: Str) {
+  for key in keys.words() { tab.press(key) }
+}
+
+// The cursor starts at the remnant's top left corner, and this takes it to the spare corner's.
+const to_the_corner = "right right right right right down down"
+
+test "a whole rug can be made with the keyboard alone" {
+  tab = open_tab("/")
+  press_all(tab, "{to_the_corner} space down down space")
+  expect figures(tab)[0] == "2"
+  press_all(tab, "up up space right right right right right space")
+  press_all(tab, "left ".repeat(10) + "space " + "right ".repeat(9) + "enter")
+  expect tab.texts(css(".ticket .price")) == ["£75"]
+}
+
+test "Escape gives up a cut, and so does leaving the table" {
+  tab = open_tab("/")
+  press_all(tab, "{to_the_corner} space down down")
+  expect tab.attribute(css(".trace"), "d") == "M-4 2v1M-4 3v1"
+  tab.press("escape")
+  expect tab.attribute(css(".trace"), "d") == ""
+  press_all(tab, "space up up tab")
+  expect tab.attribute(css(".trace"), "d") == "" and figures(tab)[0] == "1"
+}
+
+test "Space puts a piece down without turning it" {
+  tab = open_tab("/")
+  press_all(tab, "m space space")
+  expect tab.is_disabled("Undo") and tab.is_enabled("Turn")
+}
+
+test "a piece can be turned while it's carried, and Escape takes all of that back" {
+  tab = open_tab("/")
+  tab.press("m")
+  tab.point_at(css("#table"), -6.5, 1.5)
+  tab.pointer_down()
+  tab.press("r")
+  expect span(tab, 0)[2..] == [5, 7]
+  tab.press("escape")
+  tab.pointer_up()
+  expect span(tab, 0) == [-9, 0, 7, 5] and tab.is_disabled("Undo")
+}
+
+test "a finished rug ignores every key but undo and redo" {
+  tab = open_tab("/")
+  finish_the_darn(tab)
+  press_all(tab, "r c space right space")
+  expect tab.count(css(".ticket")) == 1
+  tab.press("ctrl+z")
+  expect tab.count(css(".ticket")) == 0
+  tab.press("ctrl+shift+z")
+  expect tab.count(css(".ticket")) == 1
+}
+
+test "the shortcuts work when nothing has the focus, and not behind a dialog" {
+  tab = open_tab("/")
+  tab.click(css("h1"))
+  tab.press("n")
+  expect tab.attribute("Mend", "aria-pressed") == "true"
+  tab.click("How to play")
+  expect tab.texts(css("figcaption strong"))
+    == ["A good seam.", "The checks break.", "The weave breaks."]
+  press_all(tab, "c escape")
+  expect tab.count(css("dialog")) == 0 and tab.attribute("Mend", "aria-pressed") == "true"
+}
