@@ -36,3 +36,15 @@ body { background: var(--paper) }
 dialog { background: var(--paper) }
 dialog > header { display: flex; align-items: start; justify-content: space-between; gap: 1rem }
 dialog h2 { font: 700 1.6rem/1.2 var(--font-heading) }
+
+@media (width < 46rem), (height < 32rem) {
+  .page { gap: 0; padding: 0.1rem 0.6rem 0.5rem }
+  .masthead h1 { font-size: 0.8rem; letter-spacing: 0.1em }
+
+  /* The buttons keep their words for a screen reader. */
+  .masthead button span { position: absolute; opacity: 0; width: 1px; overflow: hidden }
+}
+
+@media (prefers-reduced-motion: reduce) {
+  *, ::before { animation: none !important; transition: none !important }
+}

@@ -8,3 +8,19 @@ dl div { display: block; min-width: 5rem; padding: 0 0.75rem; border-left: 1px s
 dt { font-size: 0.7rem; letter-spacing: 0.1em; text-transform: uppercase; color: var(--muted-foreground) }
 dd { margin: 0; font: 600 1.7rem/1.15 var(--font-heading) }
 .over { color: var(--destructive) }
+
+@media (width < 46rem), (height < 32rem) {
+  header { align-items: center; gap: 0.5rem }
+  h2 { font-size: 1.3rem }
+  h2 small { display: none }
+  hgroup p { font-size: 0.9rem; line-height: 1.2 }
+  dl div { min-width: 0; padding: 0 0.5rem }
+  dt { font-size: 0.6rem; letter-spacing: 0.04em }
+  dd { font-size: 1.15rem }
+}
+
+@media (width < 34rem) {
+  header { display: grid; grid-template-columns: 1fr auto; gap: 0.1rem 0.5rem }
+  hgroup { display: contents }
+  hgroup p { grid-area: 2 / 1 / 3 / 3 }
+}

@@ -5,7 +5,3 @@
 .cuts { stroke: var(--mat); stroke-width: 0.11; stroke-linecap: square }
 .outline { stroke: var(--gold); stroke-width: 0.045; stroke-linecap: square; opacity: 0 }
 .chosen .outline { opacity: 1 }
-
-@media (prefers-reduced-motion: reduce) {
-  .piece { transition: none }
-}

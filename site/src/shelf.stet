@@ -75,7 +75,7 @@ view Swatch(entry: Entry) {
     Area.of_size(@side, @side).grown(1)
   }
 
-  <svg viewBox={Viewport.around(@area).view_box()} aria-hidden="true">
+  <svg viewBox={Viewport { area: @area }.view_box()} aria-hidden="true">
     if entry.rug is some(rug) {
       <Blanket cloth={entry.remnant.cloth} side={@side} placement={rug.lay.value_at(0)}/>
     } else {

@@ -4,6 +4,18 @@ import ./grid { Area, Cell }
 import ./point { Point }
 import ./viewport { Viewport }
 
+// The style sheets ask the same question, to place the price tag.
+fn is_window_tall() -> Bool { Window.matches_media("(orientation: portrait)") }
+
+var is_tall = is_window_tall()
+
+task follow_the_window {
+  loop {
+    await Window.wait_for(["resize"])
+    @is_tall = is_window_tall()
+  }
+}
+
 pub view Table(edit bench: Bench, is_locked: Bool, children: view()) {
   // Only the pointer that began a gesture can go on with it, so a second finger does nothing.
   var pointer: Int? = none
@@ -11,7 +23,7 @@ pub view Table(edit bench: Bench, is_locked: Bool, children: view()) {
   // The keyboard has a pointer of its own, which appears when it's first used.
   var cursor: Cell? = none
 
-  live viewport = Viewport.around(@bench.mat.area)
+  live viewport = Viewport { area: @bench.mat.area, is_tall: @is_tall }
   live is_pointer_busy = @pointer is not none and not @bench.is_idle()
 
   fn point_of(event: PointerEvent) -> Point {
@@ -34,7 +46,7 @@ pub view Table(edit bench: Bench, is_locked: Bool, children: view()) {
   fn press_key(event: KeyEvent) {
     if is_locked or @is_pointer_busy or event.ctrl or event.meta or event.alt { return }
     is_press = event.key == " " or event.key == "Enter"
-    step = arrow(event.key)
+    step = arrow(event.key).map(step => @viewport.step_for(step))
     if not is_press and step is none { return }
     event.prevent_default()
 
@@ -63,11 +75,13 @@ pub view Table(edit bench: Bench, is_locked: Bool, children: view()) {
     on.keydown={press_key(event)}
     on.blur={if @pointer is none { @bench.cancel() }}
   >
-    children()
-    if not is_locked and @cursor is some(cell) {
-      spot = @bench.aim(@bench.within_reach(cell))
-      <circle class="cursor" cx={spot.x} cy={spot.y} r="0.2"/>
-    }
+    <g transform={@viewport.transform()}>
+      children()
+      if not is_locked and @cursor is some(cell) {
+        spot = @bench.aim(@bench.within_reach(cell))
+        <circle class="cursor" cx={spot.x} cy={spot.y} r="0.2"/>
+      }
+    </g>
   </svg>
 }
 

@@ -27,3 +27,15 @@ footer { display: flex; gap: 0.5rem; margin-top: 0.4rem }
 @keyframes arrive {
   from { opacity: 0; rotate: -10deg }
 }
+
+@media (orientation: portrait) {
+  .ticket { top: 26%; left: 50% }
+}
+
+@media (width < 46rem), (height < 36rem) {
+  .ticket { gap: 0.25rem; width: 18rem; padding: 2.6rem 0.5rem 0.7rem }
+  h3 { display: none }
+  .price { font-size: 2.2rem }
+  .verdict { font-size: 0.95rem }
+  footer { margin-top: 0 }
+}

@@ -3,3 +3,12 @@
 
 .tools button { min-width: 6.5rem }
 .tools button[aria-pressed="true"] { background: var(--primary); color: var(--primary-foreground) }
+
+@media (width < 46rem) {
+  .toolbar { flex-wrap: nowrap; gap: 0.25rem }
+  .tools { flex: 3.4; min-width: 0 }
+  .actions { flex: 5; gap: 0; min-width: 0 }
+  .toolbar button { flex: 1; flex-direction: column; gap: 0.15rem; min-width: 0; height: 3.1rem; padding: 0; font-size: 0.68rem; white-space: nowrap }
+  .toolbar button :global(svg) { width: 1.2rem; height: 1.2rem }
+  .actions button { flex: auto }
+}

@@ -15,3 +15,14 @@ main { display: grid; grid-template: auto minmax(16rem, 1fr) auto auto / minmax(
 .advice.tone-good::before { background: #8fbf6a }
 
 .caption { position: absolute; inset: 0.45rem 1rem auto; margin: 0; font: italic 1rem var(--font-heading); color: var(--hint); pointer-events: none }
+
+/* The advice keeps room for two lines, so that the mat never changes size under a finger. */
+@media (width < 46rem) {
+  main { gap: 0.35rem }
+  .advice { min-height: 2.3rem; font-size: 0.85rem; line-height: 1.25 }
+  .caption { inset: 0.2rem 0.7rem auto; font-size: 0.85rem }
+}
+
+@media (height < 32rem) {
+  main { grid-template-rows: auto minmax(11rem, 1fr) auto auto; gap: 0.2rem }
+}
