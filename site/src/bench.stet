@@ -16,6 +16,8 @@ const tap_distance = 0.25
 // A piece is carried by one of its cells, which started on the square `from`.
 data Carry { cell: Cell, from: Cell, pressed: Point, is_tap: Bool = true, before: Work }
 
+fn Carry.aim(self, pointer: Point) -> Cell { @from.plus(pointer.minus(@pressed).nearest_corner()) }
+
 type Gesture = idle | tracing(Stroke) | carrying(Carry)
 
 pub type Bench {
@@ -92,17 +94,21 @@ pub fn Bench.press(edit self, point: Point) {
   @gesture = :carrying(Carry { cell, from: point.square(), pressed: point, before: @work })
 }
 
+// Whether a drag to this point could change anything. Most of a pointer's moves stay within one
+// square, and a page that asks this first needn't be drawn again for them.
+pub fn Bench.would_follow(self, point: Point) -> Bool {
+  match @gesture {
+    :idle => false
+    :tracing(stroke) => stroke.would_follow(point)
+    :carrying(carry) => carry.is_tap or carry.aim(point) != @work.square_of(carry.cell)
+  }
+}
+
 pub fn Bench.drag(edit self, point: Point) {
   if edit @gesture is :tracing(stroke) { stroke.follow(point.kept_in(@mat.area)) }
   if edit @gesture is :carrying(carry) {
-    way = point.minus(carry.pressed)
-    if way.reach() > tap_distance { carry.is_tap = false }
-    @mat.lay(
-      edit @work,
-      carry.cell,
-      carry.from.plus(way.nearest_corner()),
-      @work.lay[carry.cell].turn,
-    )
+    if point.minus(carry.pressed).reach() > tap_distance { carry.is_tap = false }
+    @mat.lay(edit @work, carry.cell, carry.aim(point), @work.lay[carry.cell].turn)
   }
 }
 

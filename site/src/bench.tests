@@ -91,7 +91,12 @@ test "whatever the hand does, all of the cloth stays on the mat" (which: u8, ste
   for step in steps {
     match step {
       :press(x, y) => bench.press(point_near_mat(x, y))
-      :drag(x, y) => bench.drag(point_near_mat(x, y))
+      :drag(x, y) => {
+        before = (copy bench.work, bench.traced_lines())
+        would_follow = bench.would_follow(point_near_mat(x, y))
+        bench.drag(point_near_mat(x, y))
+        expect would_follow or (bench.work, bench.traced_lines()) == before
+      }
       :release => bench.release()
       :cancel => bench.cancel()
       :turn => bench.turn()

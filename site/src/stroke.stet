@@ -17,13 +17,16 @@ pub fn Stroke.new(start: Point) -> Stroke {
   Stroke { corners: [start.nearest_corner()], click: start }
 }
 
+fn Stroke.tip(self) -> Cell { @corners[@corners.size - 1] }
+
+pub fn Stroke.would_follow(self, pointer: Point) -> Bool {
+  pointer.minus(Point.at(@tip())).reach() >= step_distance
+}
+
 // Steps toward the pointer. Going back over the last step takes it back.
 pub fn Stroke.follow(edit self, pointer: Point) {
-  loop {
-    tip = copy @corners[@corners.size - 1]
-    way = pointer.minus(Point.at(tip))
-    if way.reach() < step_distance { return }
-    next = step(tip, way)
+  while @would_follow(pointer) {
+    next = step(@tip(), pointer.minus(Point.at(@tip())))
     @click = none
     if @corners.get(@corners.size - 2) == next { _ = @corners.pop() } else { @corners.push(next) }
   }

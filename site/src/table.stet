@@ -37,6 +37,11 @@ pub view Table(edit bench: Bench, is_locked: Bool, children: view()) {
     @bench.press(point_of(event))
   }
 
+  fn move(event: PointerEvent) {
+    point = point_of(event)
+    if @pointer == event.id and @bench.would_follow(point) { @bench.drag(point) }
+  }
+
   fn let_go(event: PointerEvent, is_canceled: Bool) {
     if @pointer != event.id { return }
     @pointer = none
@@ -69,7 +74,7 @@ pub view Table(edit bench: Bench, is_locked: Bool, children: view()) {
     tabindex="0"
     autofocus
     on.pointerdown={press(event)}
-    on.pointermove={if @pointer == event.id { @bench.drag(point_of(event)) }}
+    on.pointermove={move(event)}
     on.pointerup={let_go(event, false)}
     on.pointercancel={let_go(event, true)}
     on.keydown={press_key(event)}
