@@ -1,0 +1,37 @@
+import test_tabs { BrowserTab, css, open_tab }
+import ./helpers { finish_the_darn }
+
+with test_tabs
+
+const peat = "#644631"
+const gorse = "#e3b23c"
+const cream = "#f0e5cb"
+
+test "the shepherd's check is drawn with its own threads, and its ribs rise" {
+  tab = open_tab("/")
+  expected = List.filled(7, peat) + [gorse, gorse] + List.filled(7, peat) + List.filled(16, cream)
+  for thread, color in expected {
+    expect tab.attribute(css("#tweed-0 .weft[y='{thread}']"), "fill") == color
+    expect tab.attribute(css("#tweed-0 .warp[d^='M{thread}.5 ']"), "stroke") == color
+  }
+
+  // The y axis points down, so each thread's floats are one higher than those on its left.
+  expect tab.count(css("#tweed-0 .warp[d^='M0.5 -1.1V']")) == 1
+  expect tab.count(css("#tweed-0 .warp[d^='M1.5 -2.1V']")) == 1
+}
+
+test "each remnant is drawn in its own cloth" {
+  tab = open_tab("/?remnant=drawer")
+  expect tab.attribute(css(".cloth"), "fill") == "url(#tweed-1)"
+  expect tab.attribute(css("#tweed-1 .weft[y='0']"), "fill") == "#2c6a8c"
+}
+
+test "a finished rug is drawn over the frame, with a fringe of its own warp" {
+  tab = open_tab("/")
+  finish_the_darn(tab)
+  (rug, frame) = (tab.bounding_box(css(".rug")), tab.bounding_box(css(".frame")))
+  expect (rug.x - frame.x).abs() + (rug.y - frame.y).abs() + (rug.width - frame.width).abs() < 1.0
+  tassels =
+    [1, 4, 9, 17].map(at => tab.attribute(css(".fringe path:nth-child({at})"), "stroke") else "")
+  expect tassels == [peat, gorse, cream, peat]
+}
