@@ -28,6 +28,7 @@ view Page() {
     next={book.remnants.get(@place + 1)}
     on.browse={@sheet = :shelf}
   >
+    <title>"{@remnant.title} · Recut the Checked Tweed"</title>
     <tweed.Looms/>
     <header class="masthead">
       <h1>"Recut the Checked Tweed"</h1>

@@ -7,6 +7,7 @@ test "the page opens on the first remnant, in one piece" {
   tab = open_tab("/")
   expect tab.has_text(css("h2"), "A Plain Darn")
   expect figures(tab) == ["1", "2", "£75"]
+  expect tab.title() == "A Plain Darn · Recut the Checked Tweed"
   expect span(tab, 0) == [-9, 0, 7, 5]
   for label in ["Turn", "Undo", "Redo", "Start over"] { expect tab.is_disabled(label) }
 }
@@ -57,4 +58,17 @@ test "a second finger does nothing, and an interrupted touch puts the piece back
   expect span(tab, 1) == [0, 0, 2, 2] and span(tab, 0) == [-9, 0, 5, 5]
   tab.cancel_touch()
   expect span(tab, 1) == [-4, 2, 2, 2]
+}
+
+test "a dot shows where a cut would start" {
+  tab = open_tab("/")
+  tab.point_at(css("#table"), -6.3, 0.8)
+  expect (tab.attribute(css(".hovered"), "cx"), tab.attribute(css(".hovered"), "cy")) == ("-6", "1")
+  tab.press("m")
+  expect tab.count(css(".hovered")) == 0
+}
+
+test "nothing that's clicked or pressed at random breaks the page" {
+  set_time_limit(120s)
+  open_tab("/").run_random_steps(60)
 }

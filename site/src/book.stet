@@ -18,7 +18,7 @@ pub const remnants: List<Remnant> = [
     id: "darn",
     title: "A Plain Darn",
     cloth: :shepherd,
-    note: "The moths have been at it, and there’s a spare corner just the size of their supper.",
+    note: "Make a square rug with its checks unbroken. That spare corner is just the size of the moth’s supper.",
     sketch: """
       aaaaa.. | aaaaa
       aaaaa.. | aaaaa

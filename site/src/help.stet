@@ -29,7 +29,7 @@ pub view Help(on.close) {
       <Sample right={Placement { turn: :quarter }}/>
     </div>
     <p>
-      "Fewer pieces fetch a better price, and every target has been met. You can cut a piece "
+      "Fewer pieces fetch a better price, and every target comes from a real solution. You can cut a piece "
       "wherever it lies, so try laying the whole remnant over the square to see what hangs off. "
       "Mending and hints cost nothing."
     </p>

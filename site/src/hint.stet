@@ -4,8 +4,8 @@ import ./puzzle { Puzzle }
 
 pub table Hint | caption: Str                           | next_label: Str {
   unasked      | ""                                     | "Hint"
-  some_cuts    | "The chalk shows half of the cutting." | "More"
-  all_cuts     | "The chalk shows all of the cutting."  | "More"
+  some_cuts    | "The chalk shows half of the cutting." | "Next hint"
+  all_cuts     | "The chalk shows all of the cutting."  | "Next hint"
   layout       | "The chalk shows the cutting, and the seams of the rug." | "Rub out"
 }
 

@@ -16,9 +16,9 @@ test "each hint chalks more, and a cut that's made loses its chalk" with test_ta
   tab.click("Hint")
   expect chalked(tab, ".piece g") == "M3 1h1"
     and tab.is_visible("The chalk shows half of the cutting.")
-  tab.click("More")
+  tab.click("Next hint")
   expect chalked(tab, ".piece g") == "M3 1h1M3 3h1" and chalked(tab, ".layout") == ""
-  tab.click("More")
+  tab.click("Next hint")
   expect Set.of(chalked(tab, ".layout").split('M').list()[1..])
     == Set.of(["1 1h1", "2 1h1", "3 1h1", "1 1v1", "1 2v1", "1 3h1", "2 3h1", "3 3h1"])
   swipe(tab, [(-5.0, 1.0), (-4.0, 1.0)])

@@ -14,7 +14,7 @@ const round_the_hole: List<Text> = ["1 2", "1 2", "1 3", "1 4", "2 2", "2 4", "3
 test "the advice leads through a first rug" {
   tab = open_tab("/")
   expect advice(tab) == "Drag along the pink chalk to cut the cloth."
-  tab.click("More")
+  tab.click("Next hint")
   tab.click("Rub out")
   expect advice(tab) == "Drag along the lines between the checks to cut the cloth."
   swipe(tab, [(-4.0, 2.0), (-4.0, 3.0)])

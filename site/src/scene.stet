@@ -27,6 +27,10 @@ pub view Scene(bench: Bench, cloth: Cloth, found: Inspection, is_sewn: Bool, sho
         is_chosen={bench.can_turn() and not is_sewn and cells.any(cell => cell == bench.chosen)}
       />
     }
+    <g class="frame-line">
+      <rect class="shadow" width={bench.puzzle.side} height={bench.puzzle.side}/>
+      <rect class="dashes" width={bench.puzzle.side} height={bench.puzzle.side}/>
+    </g>
     <Marks found={found} side={bench.puzzle.side}/>
     if is_sewn {
       <g class="finish">

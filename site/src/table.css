@@ -13,6 +13,7 @@
 .tool-move:not(.locked, .busy) :global(.piece) { cursor: grab }
 .tool-move.busy { cursor: grabbing }
 
+.hovered { fill: white; stroke: var(--mat); stroke-width: 0.06; pointer-events: none }
 .cursor { fill: var(--mat); stroke: var(--gold); stroke-width: 0.09 }
 .busy .cursor { fill: var(--gold); stroke: var(--mat) }
 #table:not(:focus) .cursor { display: none }

@@ -23,6 +23,9 @@ pub view Table(edit bench: Bench, is_locked: Bool, children: view()) {
   // The keyboard has a pointer of its own, which appears when it's first used.
   var cursor: Cell? = none
 
+  // The corner from which a cut or a mend would start, if the mouse were pressed now.
+  var hovered: Cell? = none
+
   live viewport = Viewport { area: @bench.mat.area, is_tall: @is_tall }
   live is_pointer_busy = @pointer is not none and not @bench.is_idle()
 
@@ -39,6 +42,7 @@ pub view Table(edit bench: Bench, is_locked: Bool, children: view()) {
 
   fn move(event: PointerEvent) {
     point = point_of(event)
+    @hovered = if event.touch { none } else { point.kept_in(@bench.mat.area).nearest_corner() }
     if @pointer == event.id and @bench.would_follow(point) { @bench.drag(point) }
   }
 
@@ -77,11 +81,15 @@ pub view Table(edit bench: Bench, is_locked: Bool, children: view()) {
     on.pointermove={move(event)}
     on.pointerup={let_go(event, false)}
     on.pointercancel={let_go(event, true)}
+    on.pointerleave={@hovered = none}
     on.keydown={press_key(event)}
     on.blur={if @pointer is none { @bench.cancel() }}
   >
     <g transform={@viewport.transform()}>
       children()
+      if not is_locked and @bench.tool != :move and @bench.is_idle() and @hovered is some(corner) {
+        <circle class="hovered" cx={corner.x} cy={corner.y} r="0.11"/>
+      }
       if not is_locked and @cursor is some(cell) {
         spot = @bench.aim(@bench.within_reach(cell))
         <circle class="cursor" cx={spot.x} cy={spot.y} r="0.2"/>
