@@ -9,11 +9,11 @@
   --hint: #ffc4ec;
   --broken-checks: #ff6b5e;
   --broken-weave: #6fe0ff;
-  --paper: light-dark(#f4ecdb, #171412);
+  --paper: light-dark(#f7f0e1, #171412);
   --primary-text: light-dark(#853c18, #e9a47e);
-  --muted: light-dark(#ece2cc, #2a2420);
-  --secondary: light-dark(#fbf6ea, #2a2420);
-  --accent: light-dark(#ece2cc, #2a2420);
+  --muted: light-dark(#f0e8d5, #2a2420);
+  --secondary: light-dark(#fffcf4, #2a2420);
+  --accent: light-dark(#f0e8d5, #2a2420);
   --border: light-dark(#dbcdb0, #39312b);
   --font-heading: "Iowan Old Style", "Palatino Linotype", Palatino, Georgia, "Liberation Serif", serif;
 }

@@ -1,12 +1,12 @@
 // A remnant that's being worked on, and what the player's hand is doing to it.
 import extra/undo
-import ./grid { Area, Cell, Edge, Placement, Turn }
+import ./grid { Cell, Edge }
 import ./hint { Hint }
 import ./mat { Mat }
 import ./point { Point }
 import ./puzzle { Puzzle }
 import ./stroke { Stroke }
-import ./work { Patch, Work }
+import ./work { Work }
 
 pub type Tool = cut | move | mend
 

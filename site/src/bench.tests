@@ -1,4 +1,5 @@
 import ./book
+import ./grid { Placement }
 
 // The first remnant lies from x = -9 to -3, and its spare corner is the four squares from -4, 2.
 fn plain_darn() -> Bench { Bench(book.remnants[0].puzzle()) }

@@ -135,15 +135,7 @@ pub fn Area.cells(self) -> List<Cell> {
 
   var cells = List<Cell>()
   for y in @first.y..@last.y + 1 {
-    invariant every cell: Cell { cells.has(cell) == (@has(cell) and cell.y < y) }
-
-    for x in @first.x..@last.x + 1 {
-      invariant every cell: Cell {
-        cells.has(cell) == (@has(cell) and (cell.y < y or (cell.y == y and cell.x < x)))
-      }
-
-      cells.push(Cell { x, y })
-    }
+    for x in @first.x..@last.x + 1 { cells.push(Cell { x, y }) }
   }
 
   cells

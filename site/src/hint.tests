@@ -1,7 +1,7 @@
 import test_tabs { BrowserTab, css, open_tab }
 import ./bench { Bench }
 import ./book
-import ./grid { Cell, Turn }
+import ./grid { Cell }
 import ./helpers { swipe }
 import ./point { Point }
 

@@ -1,6 +1,5 @@
 // A remnant, and a known way to make a rug of it.
-import ./cloths { Cloth }
-import ./grid { Area, Cell, Placement, Turn }
+import ./grid { Area, Cell, Placement }
 import ./price
 import ./rug
 import ./sett { Sett }

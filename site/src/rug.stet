@@ -1,6 +1,6 @@
 // Says how near the pieces are to being a rug. The rug's frame is the square of the table that
 // starts at 0, 0.
-import ./grid { Area, Cell, Edge, Placement }
+import ./grid { Area, Cell, Edge }
 import ./sett { Match, Sett }
 import ./work { Patch, Work }
 

@@ -1,5 +1,5 @@
 import ./cloths { Cloth }
-import ./grid { Turn }
+import ./grid { Placement }
 import ./sketch
 
 fn at(x: Int, y: Int) -> Cell { Cell { x, y } }

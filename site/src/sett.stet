@@ -134,8 +134,6 @@ pub proof fn a_piece_shows_the_cloth(sett: Sett, placement: Placement, cell: Cel
   is_sideways = placement.turn is :quarter | :three_quarters
   runs_repeat(sett, columns_of(placement), square.x, if is_sideways { cell.y } else { cell.x })
   runs_repeat(sett, rows_of(placement), square.y, if is_sideways { cell.x } else { cell.y })
-  prove sett.stripe(cell.x).reversed().reversed() == sett.stripe(cell.x)
-  prove sett.stripe(cell.y).reversed().reversed() == sett.stripe(cell.y)
 }
 
 proof fn runs_repeat(sett: Sett, run: Run, at: Int, index: Int) {

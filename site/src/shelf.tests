@@ -1,8 +1,8 @@
 import json
 import test_tabs { css, open_blank_tab, open_tab }
-import ./helpers { finish_the_darn, figures, swipe }
-import ./ledger { Ledger }
 import ./grid { Cell, Edge }
+import ./helpers { figures, finish_the_darn }
+import ./ledger { Ledger }
 
 with test_tabs
 

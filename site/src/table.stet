@@ -1,6 +1,6 @@
 // The picture of the table, which passes on to the bench what the pointer and the arrow keys do.
 import ./bench { Bench }
-import ./grid { Area, Cell }
+import ./grid { Cell }
 import ./point { Point }
 import ./viewport { Viewport }
 

@@ -1,5 +1,5 @@
 import test_tabs { BrowserTab, css, open_tab }
-import ./helpers { cut_the_corner, figures, finish_the_darn, span }
+import ./helpers { figures, finish_the_darn, span }
 
 with test_tabs
 

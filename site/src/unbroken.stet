@@ -1,7 +1,7 @@
 // The seams are judged one at a time. This proves that they add up to what the buyer pays for.
 import ./grid { Cell }
 import ./rug { is_rug }
-import ./sett { Sett, a_piece_shows_the_cloth, seams_are_judged_by_the_threads }
+import ./sett { Sett, a_piece_shows_the_cloth }
 import ./work { Patch }
 
 // No eye could tell a finished rug from a square of uncut cloth. Carry on the pattern of any one of
@@ -14,8 +14,6 @@ pub proof fn a_rug_is_unbroken(patches: [Patch], side: Int, sett: Sett, a: Patch
   if patches.first_where(patch => patch.square == Cell { x: 0, y: 0 }) is some(corner) {
     matches_the_corner(patches, side, sett, corner, a)
     matches_the_corner(patches, side, sett, corner, b)
-    seams_are_judged_by_the_threads(sett, corner.placement, a.placement)
-    seams_are_judged_by_the_threads(sett, corner.placement, b.placement)
     a_piece_shows_the_cloth(sett, b.placement, b.cell, b.square)
   }
 }

@@ -1,5 +1,5 @@
 import test_tabs { BrowserTab, css, open_tab, wait }
-import ./helpers { cut_the_corner, figures }
+import ./helpers { cut_the_corner }
 
 with test_tabs
 
