@@ -165,8 +165,18 @@ fn Bench.remember(edit self, before: Work) {
   if before != @work { @history.record(before) }
 }
 
+// Gives up the gesture if there is one, and otherwise takes back a step.
 pub fn Bench.undo(edit self) {
-  if @is_idle() { @history.undo(edit @work) } else { @cancel() }
+  if not @is_idle() {
+    @cancel()
+    return
+  }
+
+  cuts_before = @work.cuts.size
+  @history.undo(edit @work)
+
+  // Whoever takes back a cut wants to try another.
+  if @work.cuts.size < cuts_before { @tool = :cut }
 }
 
 pub fn Bench.redo(edit self) {

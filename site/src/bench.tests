@@ -26,6 +26,15 @@ test "the shears stay in hand until a piece comes free, which is then chosen" {
   expect bench.tool == :move and bench.work.piece_with(corner).any(cell => cell == bench.chosen)
 }
 
+test "undoing a cut brings back the shears, and undoing a move doesn't" {
+  var bench = with_corner_cut()
+  bench.swipe((-3.5, 2.5), (1.5, 2.5))
+  bench.undo()
+  expect bench.tool == :move
+  bench.undo()
+  expect bench.tool == :cut
+}
+
 test "a drag moves one piece by whole squares, and is one step to undo" {
   var bench = with_corner_cut()
   before = copy bench.work
