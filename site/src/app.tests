@@ -72,3 +72,16 @@ test "nothing that's clicked or pressed at random breaks the page" {
   set_time_limit(120s)
   open_tab("/").run_random_steps(60)
 }
+
+test "a piece is drawn turned clockwise, and nudged to stay on the mat" {
+  tab = open_tab("/?remnant=drawer")
+  tab.click("Move")
+  swipe(tab, [(-5.5, 0.5)])
+  expect span(tab, 0, side: 4) == [-9, -1, 4, 6]
+}
+
+test "a slit is drawn where it was cut" {
+  tab = open_tab("/")
+  swipe(tab, [(-7.0, 0.0), (-7.0, 1.0), (-6.0, 1.0)])
+  expect tab.attribute(css(".cuts"), "d") == "M2 0v1M2 1h1"
+}

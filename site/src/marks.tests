@@ -57,3 +57,11 @@ test "a patch that fills the hole is refused for its weave, then for its checks,
   expect marked(tab, "stitches") == round_the_hole
   expect tab.count(css(".ticket")) == 1
 }
+
+test "pieces that touch outside the frame aren't judged" {
+  tab = open_tab("/")
+  cut_the_corner(tab)
+  swipe(tab, [(-3.5, 2.5), (-3.5, 1.5)])
+  expect marked(tab, "broken-checks").is_empty()
+  expect advice(tab) == "Drag the cloth into the chalk square. Tap a piece to turn it."
+}

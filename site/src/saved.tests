@@ -39,3 +39,11 @@ test "a ledger that can't be read, or an unknown remnant, starts the book afresh
   tab.visit("/?remnant=silk")
   expect tab.has_text(css("h2"), "A Plain Darn") and figures(tab) == ["1", "2", "£75"]
 }
+
+test "only looking at a remnant saves nothing" {
+  tab = open_tab("/?remnant=drawer")
+  tab.click("Hint")
+  expect tab.stored(:local, "tweed-ledger") is none
+  swipe(tab, [(-7.0, 0.0), (-7.0, 1.0)])
+  expect tab.stored(:local, "tweed-ledger") is not none
+}

@@ -12,6 +12,10 @@ test "the shelf starts with nothing made, and opens a remnant" {
   tab.click("Remnants")
   expect tab.texts(css("#takings")) == ["0 of 20 rugs made · £0 earned of £2,538"]
   expect tab.count(css(".shelf .tag")) == 0
+  drawer = tab.attribute(css(".shelf li:nth-child(2) path"), "d") else ""
+  expect drawer.split('M').list().size - 1 == 16
+    and drawer.contains("M5 1h")
+    and not drawer.contains("M1 1h")
   tab.click(css(".shelf a", showing: "Drystone Dyke"))
   expect tab.count(css("dialog")) == 0 and figures(tab) == ["1", "4", "£108"]
   tab.back()

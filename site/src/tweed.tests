@@ -1,5 +1,10 @@
-import test_tabs { css, open_tab }
+import json
+import test_tabs { css, open_blank_tab, open_tab }
+import ./book
+import ./grid { Cell }
 import ./helpers { finish_the_darn }
+import ./ledger { Ledger }
+import ./work { Work }
 
 with test_tabs
 
@@ -34,4 +39,21 @@ test "a finished rug is drawn over the frame, with a fringe of its own warp" {
   tassels =
     [1, 4, 9, 17].map(at => tab.attribute(css(".fringe path:nth-child({at})"), "stroke") else "")
   expect tassels == [peat, gorse, cream, peat]
+}
+
+test "a rug that's made all sideways passes, and is drawn over the frame" {
+  puzzle = book.remnants[0].puzzle()
+  lay = Map.of(puzzle.solution.patches(), patch => {
+    square = Cell { x: 4 - patch.square.y, y: patch.square.x }
+    (patch.cell, Placement.putting(patch.cell, square, patch.placement.turn.next()))
+  })
+
+  var ledger = Ledger {}
+  ledger.record("darn", puzzle, Work(lay))
+
+  tab = open_blank_tab()
+  tab.store(:local, "tweed-ledger", json.encode(ledger))
+  tab.visit("/")
+  (rug, frame) = (tab.bounding_box(css(".rug")), tab.bounding_box(css(".frame")))
+  expect (rug.x - frame.x).abs() + (rug.y - frame.y).abs() < 1.0
 }
