@@ -39,6 +39,13 @@ test "a piece is cut where it lies now" {
   expect work.cuts.keys() == [east_of(1, 0)]
 }
 
+test "the shears go through every layer" {
+  var work = uncut("xx.xx")
+  work.move(at(3, 0), Placement { shift: at(-3, 0) })
+  work.cut(east_of(0, 0))
+  expect sizes(work) == [1, 1, 1, 1]
+}
+
 test "a cut is mended only while its two sides lie as they were woven" {
   var work = uncut("xx")
   work.cut(east_of(0, 0))
