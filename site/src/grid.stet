@@ -74,8 +74,25 @@ pub fn Placement.putting(cell: Cell, square: Cell, turn: Turn) -> Placement {
   Placement { turn, shift: square.minus(turn.apply(cell)) }
 }
 
+// Whether a cell of the cloth lies on this square of the table. Claims ask it in this way, since
+// its sums can't overflow.
+pub spec fn Placement.puts(self, cell: Cell, square: Cell) -> Bool {
+  right = square.x - @shift.x
+  down = square.y - @shift.y
+  match @turn {
+    :upright => right == cell.x and down == cell.y
+    :quarter => right == -cell.y and down == cell.x
+    :half => right == -cell.x and down == -cell.y
+    :three_quarters => right == cell.y and down == -cell.x
+  }
+}
+
 // The square of the table that a cell of the cloth lies on.
-pub fn Placement.square_of(self, cell: Cell) -> Cell { @turn.apply(cell).plus(@shift) }
+pub fn Placement.square_of(self, cell: Cell) -> Cell {
+  claim @puts(cell, result)
+
+  @turn.apply(cell).plus(@shift)
+}
 
 // The cell that would lie on a square, if the cloth reached that far.
 pub fn Placement.cell_at(self, square: Cell) -> Cell {

@@ -169,15 +169,34 @@ pub fn Work.move(edit self, held: Cell, placement: Placement) {
   }
 }
 
+// Whether these two cells lie as they were woven, one on each side of a line of the table.
+spec fn Work.lies_across(self, a: Cell, b: Cell, line: Edge) -> Bool {
+  placement = @lay.get(a) else return false
+  @lay.get(b) == placement
+    and ((placement.puts(a, line.first) and placement.puts(b, line.second))
+      or (placement.puts(b, line.first) and placement.puts(a, line.second)))
+}
+
 // The edges of the cloth that lie under a line of the table, through all of its layers. An edge
 // counts only if the cells on its two sides still lie as they were woven.
 pub fn Work.edges_under(self, line: Edge) -> List<Edge> {
-  claim every edge in result {
-    @lay.has(edge.first) and @lay.get(edge.first) == @lay.get(edge.second)
+  claim every edge in result { @lies_across(edge.first, edge.second, line) }
+  claim every a: Cell {
+    every b: Cell {
+      if a.touches(b) and @lies_across(a, b, line) { result.has(Edge.between(a, b)) }
+    }
   }
 
   var edges = List<Edge>()
   for cell, placement in @lay {
+    invariant every a: Cell {
+      every b: Cell {
+        if @lies_across(a, b, line) and @lay[a].puts(a, line.first) and not _rest.has(a) {
+          edges.has(Edge.between(a, b))
+        }
+      }
+    }
+
     if placement.square_of(cell) != line.first { continue }
     other = placement.cell_at(line.second)
     if @lay.get(other) == placement { edges.push(Edge.between(cell, other)) }
@@ -189,12 +208,33 @@ pub fn Work.edges_under(self, line: Edge) -> List<Edge> {
 pub fn Work.cut(edit self, line: Edge) {
   claim identical(@lay, old @lay)
 
-  for edge in @edges_under(line) { @cuts.add(edge) }
+  // It parts the cloth under the line, in every layer, and nowhere else.
+  claim every a: Cell {
+    every b: Cell {
+      @joins(a, b) == ((old self).joins(a, b) and not @lies_across(a, b, line))
+    }
+  }
+
+  @cuts.extend(@edges_under(line))
 }
 
 // Closes a cut, if its two sides are lying together again.
 pub fn Work.mend(edit self, line: Edge) {
   claim identical(@lay, old @lay)
 
-  for edge in @edges_under(line) { @cuts.swap_remove(edge) }
+  // It joins the cloth under the line, in every layer, and nowhere else.
+  claim every a: Cell {
+    every b: Cell {
+      @joins(a, b) == ((old self).joins(a, b) or (a.touches(b) and @lies_across(a, b, line)))
+    }
+  }
+
+  edges = @edges_under(line)
+  for at, edge in edges {
+    invariant every cut: Edge {
+      @cuts.has(cut) == ((old @cuts).has(cut) and not edges[..at].has(cut))
+    }
+
+    @cuts.swap_remove(edge)
+  }
 }

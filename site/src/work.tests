@@ -46,6 +46,17 @@ test "the shears go through every layer" {
   expect sizes(work) == [1, 1, 1, 1]
 }
 
+test "the needle goes through every layer, whichever way each one lies" {
+  var work = uncut("xx.xx")
+  for x in [0, 3] { work.cut(east_of(x, 0)) }
+  for x in [3, 4] {
+    work.move(at(x, 0), Placement.putting(at(4, 0), at(0, 0), :half))
+  }
+
+  work.mend(east_of(0, 0))
+  expect sizes(work) == [2, 2]
+}
+
 test "a cut is mended only while its two sides lie as they were woven" {
   var work = uncut("xx")
   work.cut(east_of(0, 0))
