@@ -30,8 +30,17 @@ pub type Bench {
   pub hint: Hint = :unasked,
   gesture: Gesture = :idle,
 }
+  // Whatever the player does, every cell of the remnant is on the table once, and no other is.
+  claim @work.has_the_cloth_of(@puzzle.solution)
+
+  // So it is in the work that an interrupted drag goes back to.
+  claim if @gesture is :carrying(carry) { carry.before.has_the_cloth_of(@puzzle.solution) }
+  claim every method { identical(@puzzle, old @puzzle) }
 
 pub fn Bench.new(take puzzle: Puzzle, take saved: Work? = none) -> Bench {
+  proved require if saved is some(work) { work.has_the_cloth_of(puzzle.solution) }
+  claim identical(result.puzzle, old puzzle)
+
   mat = Mat.for_puzzle(puzzle)
   work = saved else puzzle.uncut(mat.home)
   Bench { tool: if work.pieces().size > 1 { :move } else { :cut }, work, puzzle, mat }
@@ -42,6 +51,8 @@ pub fn Bench.is_carrying(self) -> Bool { @gesture is :carrying(_) }
 
 // The work as it stands, leaving out a move that hasn't been finished.
 pub fn Bench.settled_work(self) -> Work {
+  claim result.has_the_cloth_of(@puzzle.solution)
+
   if @gesture is :carrying(carry) { carry.before } else { @work }
 }
 
@@ -83,6 +94,8 @@ pub fn Bench.within_reach(self, cursor: Cell) -> Cell {
 }
 
 pub fn Bench.press(edit self, point: Point) {
+  claim identical(@settled_work(), old @settled_work())
+
   @cancel()
   if @tool != :move {
     @gesture = :tracing(Stroke(point.kept_in(@mat.area)))
@@ -105,6 +118,8 @@ pub fn Bench.would_follow(self, point: Point) -> Bool {
 }
 
 pub fn Bench.drag(edit self, point: Point) {
+  claim identical(@settled_work(), old @settled_work())
+
   if edit @gesture is :tracing(stroke) { stroke.follow(point.kept_in(@mat.area)) }
   if edit @gesture is :carrying(carry) {
     if point.minus(carry.pressed).reach() > tap_distance { carry.is_tap = false }
@@ -126,6 +141,8 @@ pub fn Bench.release(edit self, taps: Bool = true) {
 
 // Ends the gesture as if it had never begun.
 pub fn Bench.cancel(edit self) {
+  claim @is_idle() and identical(@work, old @settled_work())
+
   if replace(edit @gesture, :idle) is :carrying(carry) { @work = carry.before }
 }
 
@@ -162,6 +179,8 @@ fn Bench.turn_about(edit self, cell: Cell) {
 }
 
 fn Bench.remember(edit self, before: Work) {
+  proved require before.has_the_cloth_of(@puzzle.solution)
+
   if before != @work { @history.record(before) }
 }
 
@@ -173,7 +192,9 @@ pub fn Bench.undo(edit self) {
   }
 
   cuts_before = @work.cuts.size
-  @history.undo(edit @work)
+  var earlier = @work
+  @history.undo(edit earlier)
+  @go_to(earlier)
 
   // Whoever takes back a cut wants to try another.
   if @work.cuts.size < cuts_before { @tool = :cut }
@@ -181,11 +202,21 @@ pub fn Bench.undo(edit self) {
 
 pub fn Bench.redo(edit self) {
   @cancel()
-  @history.redo(edit @work)
+  var later = @work
+  @history.redo(edit later)
+  @go_to(later)
+}
+
+// No claim can speak of the steps that extra/undo keeps, so each is checked as it comes back.
+fn Bench.go_to(edit self, take step: Work) {
+  if not step.fits(@puzzle.solution) { panic("the history has a step from another remnant") }
+  @work = step
 }
 
 // Lays the remnant out whole again. This can be undone too.
 pub fn Bench.start_over(edit self) {
+  claim @work.is_whole_at(@mat.home)
+
   @choose_tool(:cut)
   @chosen = none
   @remember(replace(edit @work, @puzzle.uncut(@mat.home)))

@@ -124,3 +124,64 @@ test "whatever the hand does, all of the cloth stays on the mat" (which: u8, ste
   while bench.history.can_undo() { bench.undo() }
   expect bench.work == start
 }
+
+type Across = Int where 0 <= it <= 4
+
+// Each of these is a whole gesture, at a place where it's likely to do something.
+type Act =
+  | slice(Tool, Across)
+  | carry(u8, Across)
+  | carry_and_give_up(u8, Across)
+  | turn
+  | start_over
+  | undo
+  | redo
+
+fn Bench.lift(edit self, which: u8, x: Across) {
+  @choose_tool(:move)
+  @press(Point.middle_of(@work.square_of(@work.lay.key_at(Int(which) % @work.lay.size))))
+  @drag(Point.middle_of(Cell { x, y: 2 }))
+}
+
+test "undo and redo walk along a plain list of how the cloth has lain" (acts: List<Act>) {
+  var bench = with_corner_cut()
+  var versions: List<Work> = [plain_darn().work, bench.work], at = 1
+  for act in acts {
+    match act {
+      :slice(tool, y) => {
+        bench.choose_tool(tool)
+        bench.swipe((-9.0, F64(y)), (5.0, F64(y)))
+      }
+      :carry(which, x) => {
+        bench.lift(which, x)
+        bench.release()
+      }
+      :carry_and_give_up(which, x) => {
+        bench.lift(which, x)
+        bench.turn()
+        bench.cancel()
+        expect bench.work == versions[at]
+      }
+      :turn => bench.turn()
+      :start_over => bench.start_over()
+      :undo => {
+        bench.undo()
+        at = max(at - 1, 0)
+      }
+      :redo => {
+        bench.redo()
+        at = min(at + 1, versions.size - 1)
+      }
+    }
+
+    if act is not :undo | :redo and bench.work != versions[at] {
+      at += 1
+      versions.truncate(at)
+      versions.push(bench.work)
+    }
+
+    expect bench.work == versions[at]
+    expect bench.history.can_undo() == (at > 0)
+    expect bench.history.can_redo() == (at < versions.size - 1)
+  }
+}

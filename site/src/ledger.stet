@@ -42,6 +42,8 @@ pub data Ledger {
 pub Ledger is Json
 
 pub fn Ledger.work_on(self, id: Str, puzzle: Puzzle) -> Work? {
+  claim if result is some(work) { work.has_the_cloth_of(puzzle.solution) }
+
   (try @drafts.get(id)).restore(puzzle)
 }
 

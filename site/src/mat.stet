@@ -28,6 +28,8 @@ pub fn Mat.for_puzzle(puzzle: Puzzle) -> Mat {
 
 // Lays a piece with one of its cells on a square, or as near to that as keeps it all on the mat.
 pub fn Mat.lay(self, edit work: Work, cell: Cell, square: Cell, turn: Turn) {
+  claim work.has_the_cloth_of(old work) and identical(work.cuts, old work.cuts)
+
   wanted = Placement.putting(cell, square, turn)
   covered = Area.around(work.piece_with(cell).map(other => wanted.square_of(other)))
   nudge = Cell {

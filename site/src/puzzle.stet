@@ -69,7 +69,7 @@ pub fn Puzzle.moth_holes(self) -> List<Cell> {
 
 // The remnant in one piece, which is the very cloth that the solution was cut from.
 pub fn Puzzle.uncut(self, placement: Placement) -> Work {
-  claim result.has_the_cloth_of(@solution)
+  claim result.has_the_cloth_of(@solution) and result.is_whole_at(placement)
 
   Work(Map.of(@cells(), cell => (cell, placement)))
 }

@@ -15,11 +15,19 @@ fn is_uncut(cuts: Set<Edge>, a: Cell, b: Cell) -> Bool {
   a.touches(b) and not cuts.has(Edge.between(a, b))
 }
 
+spec fn lie_apart(lay: Map<Cell, Placement>, edge: Edge) -> Bool {
+  lay.has(edge.first) and lay.has(edge.second) and lay[edge.first] != lay[edge.second]
+}
+
 // Lays cells out as given, with these cuts and any others that it takes to part them.
 pub fn Work.new(take lay: Map<Cell, Placement>, take cuts: Set<Edge> = Set<Edge>()) -> Work {
   claim identical(result.lay, old lay)
+  claim every edge in old cuts { result.cuts.has(edge) }
+  claim every edge in result.cuts { (old cuts).has(edge) or lie_apart(result.lay, edge) }
 
   for cell, placement in lay {
+    invariant every edge in old cuts { cuts.has(edge) }
+    invariant every edge in cuts { (old cuts).has(edge) or lie_apart(lay, edge) }
     invariant every a, placement_of_a in lay {
       every b, placement_of_b in lay {
         _rest.has(a) or not is_uncut(cuts, a, b) or placement_of_a == placement_of_b
@@ -38,6 +46,18 @@ pub fn Work.new(take lay: Map<Cell, Placement>, take cuts: Set<Edge> = Set<Edge>
 
 pub spec fn Work.has_the_cloth_of(self, other: Work) -> Bool {
   every cell: Cell { @lay.has(cell) == other.lay.has(cell) }
+}
+
+// The same question, for code to ask.
+pub fn Work.fits(self, other: Work) -> Bool {
+  claim result == @has_the_cloth_of(other)
+
+  @lay.all((cell, _) => other.lay.has(cell)) and other.lay.all((cell, _) => @lay.has(cell))
+}
+
+// Whether all of the cloth lies in this one way, with no cut in it.
+pub spec fn Work.is_whole_at(self, placement: Placement) -> Bool {
+  (every _, other in @lay { other == placement }) and every edge: Edge { not @cuts.has(edge) }
 }
 
 pub fn Work.square_of(self, cell: Cell) -> Cell { @lay[cell].square_of(cell) }
