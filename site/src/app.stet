@@ -8,10 +8,13 @@ import ./shelf { Shelf }
 import ./tweed
 import ./workroom { Workroom }
 
+// Nothing on the page saves but by way of `Ledger.record`, whose claims keep the best rugs.
+claim never uses Storage.set except [saved.record]
+
 const config = site.Config { base: "./" }
 
 // An address that names no remnant gets the one that was last worked on, or else the first.
-var resumed = saved.ledger.value.last_worked
+var resumed = saved.ledger.last_worked
 live wanted = router.query("remnant") else @resumed
 live place = book.remnants.find_where(remnant => remnant.id == @wanted) else 0
 live remnant = book.remnants[@place]

@@ -32,14 +32,22 @@ pub fn Draft.restore(self, puzzle: Puzzle) -> Work? {
   Work(lay, cuts: Set.of(cuts.map(cut => Edge.between(cut.first, cut.second))))
 }
 
-// The maps are keyed by the remnants' ids.
-pub data Ledger {
-  last_worked: Text = "",
-  drafts: Map<Text, Draft> = Map(),
+// A rug is kept, and not its price, so that it can be inspected again.
+fn Draft.restore_rug(self, puzzle: Puzzle) -> Work? {
+  work = try @restore(puzzle)
+  if puzzle.inspect(work).is_perfect() { work } else { none }
+}
+
+// The maps are keyed by the remnants' ids. Other files can only change them by `record`.
+pub type Ledger {
+  pub readonly last_worked: Text = "",
+  pub readonly drafts: Map<Text, Draft> = Map(),
   rugs: Map<Text, Draft> = Map(),
 }
 
 pub Ledger is Json
+
+pub fn Ledger.new() -> Ledger { Ledger {} }
 
 pub fn Ledger.work_on(self, id: Str, puzzle: Puzzle) -> Work? {
   claim if result is some(work) { work.has_the_cloth_of(puzzle.solution) }
@@ -47,20 +55,36 @@ pub fn Ledger.work_on(self, id: Str, puzzle: Puzzle) -> Work? {
   (try @drafts.get(id)).restore(puzzle)
 }
 
-// The rug is kept, and not its price, so that it can be inspected again.
 pub fn Ledger.best_rug(self, id: Str, puzzle: Puzzle) -> Work? {
   claim if result is some(work) {
     work.has_the_cloth_of(puzzle.solution) and puzzle.inspect(work).is_perfect()
   }
 
-  work = try (try @rugs.get(id)).restore(puzzle)
-  if puzzle.inspect(work).is_perfect() { work } else { none }
+  (try @rugs.get(id)).restore_rug(puzzle)
+}
+
+// Whether the ledger has a rug from this remnant in so many pieces, or fewer.
+spec fn Ledger.has_rug_within(self, id: Str, puzzle: Puzzle, pieces: Int) -> Bool {
+  @best_rug(id, puzzle) is some(best) and best.pieces().size <= pieces
 }
 
 pub fn Ledger.record(edit self, id: Str, puzzle: Puzzle, work: Work) {
+  // Whatever is recorded, the best rug is never lost, or replaced by a worse one.
+  claim if (old self).best_rug(id, puzzle) is some(before) {
+    @has_rug_within(id, puzzle, before.pieces().size)
+  }
+
+  // What's saved of the other remnants is left alone.
+  claim every other: Text {
+    other == id
+      or (identical(@rugs.get(other), (old @rugs).get(other))
+        and identical(@drafts.get(other), (old @drafts).get(other)))
+  }
+
+  draft = Draft.of(work)
   @last_worked = id
-  @drafts[id] = Draft.of(work)
-  if not puzzle.inspect(work).is_perfect() { return }
-  if @best_rug(id, puzzle) is some(best) and best.pieces().size <= work.pieces().size { return }
-  @rugs[id] = Draft.of(work)
+  @drafts[id] = draft
+  rug = draft.restore_rug(puzzle) else return
+  if @best_rug(id, puzzle) is some(best) and best.pieces().size <= rug.pieces().size { return }
+  @rugs[id] = draft
 }

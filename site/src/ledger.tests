@@ -20,7 +20,7 @@ test "every solution comes back from its saved text" {
 }
 
 test "only a better rug replaces the best, and unfinished work never does" {
-  var ledger = Ledger {}
+  var ledger = Ledger()
   ledger.record("darn", darn(), darn().uncut(Placement {}))
   expect best_count(ledger) is none
   ledger.record("darn", darn(), with_top_row_cut_off(darn().solution))

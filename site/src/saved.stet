@@ -6,20 +6,19 @@ import ./ledger { Ledger }
 import ./puzzle { Puzzle }
 import ./work { Work }
 
-pub live ledger = storage.slot("tweed-ledger", Ledger {})
+live slot = storage.slot("tweed-ledger", Ledger())
+pub live ledger = @slot.value
 
 pub fn open(remnant: Remnant) -> Bench {
   puzzle = remnant.puzzle()
-  var bench = Bench(puzzle, saved: @ledger.value.work_on(remnant.id, puzzle))
+  var bench = Bench(puzzle, saved: @ledger.work_on(remnant.id, puzzle))
 
   // A newcomer's first cut is chalked for them.
-  if @ledger.value.drafts.is_empty() and remnant.id == book.remnants[0].id {
-    bench.hint = :all_cuts
-  }
+  if @ledger.drafts.is_empty() and remnant.id == book.remnants[0].id { bench.hint = :all_cuts }
 
   bench
 }
 
 pub fn record(id: Str, puzzle: Puzzle, work: Work) {
-  @ledger.change(it => it.record(id, puzzle, work))
+  @slot.change(it => it.record(id, puzzle, work))
 }

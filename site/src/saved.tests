@@ -47,3 +47,18 @@ test "only looking at a remnant saves nothing" {
   swipe(tab, [(-7.0, 0.0), (-7.0, 1.0)])
   expect tab.stored(:local, "tweed-ledger") is not none
 }
+
+test "a worse rug from another tab doesn't replace a better one, though its work is kept" {
+  first = open_tab("/")
+  second = open_tab("/")
+  cut_the_corner(second)
+  frame_the_body(second)
+  finish_the_darn(first)
+  second.click("Cut")
+  swipe(second, [(0.0, 1.0), (5.0, 1.0)])
+  swipe(second, [(-3.5, 2.5), (1.5, 2.5)])
+  first.reload()
+  expect figures(first) == ["3", "2", "£57"]
+  first.click("Remnants")
+  expect first.texts(css(".shelf .tag")) == ["£75"]
+}

@@ -18,7 +18,7 @@ fn Entry.earned(self) -> Int { @pieces().map(pieces => @puzzle.price(pieces)) el
 pub view Shelf(current: Str, on.close) {
   live entries = book.remnants.map(remnant => {
     puzzle = remnant.puzzle()
-    Entry { remnant, rug: saved.ledger.value.best_rug(remnant.id, puzzle), puzzle }
+    Entry { remnant, rug: saved.ledger.best_rug(remnant.id, puzzle), puzzle }
   })
 
   live made = @entries.count(entry => entry.rug is not none)

@@ -29,7 +29,7 @@ test "the shelf adds up the best price of each rug" {
     in_three.cut(Edge.between(Cell { x, y: 0 }, Cell { x, y: 1 }))
   }
 
-  var ledger = Ledger {}
+  var ledger = Ledger()
   ledger.record("drawer", drawer, in_three)
 
   tab = open_blank_tab()
@@ -45,7 +45,7 @@ test "the shelf adds up the best price of each rug" {
 }
 
 test "the last rug leads back to the shelf" {
-  var ledger = Ledger {}
+  var ledger = Ledger()
   laird = book.remnants[19].puzzle()
   ledger.record("laird", laird, laird.solution)
   tab = open_blank_tab()

@@ -48,7 +48,7 @@ test "a rug that's made all sideways passes, and is drawn over the frame" {
     (patch.cell, Placement.putting(patch.cell, square, patch.placement.turn.next()))
   })
 
-  var ledger = Ledger {}
+  var ledger = Ledger()
   ledger.record("darn", puzzle, Work(lay))
 
   tab = open_blank_tab()
