@@ -123,6 +123,8 @@ pub fn Area.of_size(width: Int, height: Int) -> Area {
 
 // The smallest area that holds all of the cells. If there are none, it's empty.
 pub fn Area.around(cells: [Cell]) -> Area {
+  claim result.first.x <= result.last.x + 1
+
   var area = Area.of_size(0, 0)
   for index, cell in cells {
     if index == 0 { area = Area { first: cell, last: cell } }

@@ -1,14 +1,25 @@
 // What's kept between visits: the work on each remnant, and the best rug that was made from it.
 import json { Json }
+import ./alike { are_alike, has_no_more_pieces, rugs_are_alike }
 import ./grid { Cell, Edge, Placement }
 import ./mat { Mat }
 import ./puzzle { Puzzle }
+import ./rug
 import ./work { Work }
 
 pub data Draft { lay: List<(Cell, Placement)>, cuts: List<Edge> }
 pub Draft is Json
 
+// Whether the draft lists just this work's cells, as they lie, and just its cuts.
+spec fn Draft.describes(self, work: Work) -> Bool {
+  (every pair in @lay { work.lay.get(pair.0) == pair.1 })
+    and (every cell, placement in work.lay { @lay.has((cell, placement)) })
+    and every cut: Edge { @cuts.has(cut) == work.cuts.has(cut) }
+}
+
 pub fn Draft.of(work: Work) -> Draft {
+  claim result.describes(work)
+
   Draft { lay: work.lay.map((cell, placement) => (cell, placement)), cuts: work.cuts.keys() }
 }
 
@@ -17,8 +28,23 @@ pub fn Draft.of(work: Work) -> Draft {
 pub fn Draft.restore(self, puzzle: Puzzle) -> Work? {
   claim if result is some(work) { work.has_the_cloth_of(puzzle.solution) }
 
+  // An honest draft comes back as it was.
+  claim every saved: Work {
+    if @describes(saved)
+        and saved.has_the_cloth_of(puzzle.solution)
+        and Mat.for_puzzle(puzzle).holds_all(saved) {
+      result is some(work) and are_alike(work, saved)
+    }
+  }
+
   lay = Map.of_pairs(@lay)
   mat = Mat.for_puzzle(puzzle)
+  prove every saved: Work {
+    if @describes(saved) {
+      every cell: Cell { lay.get(cell) == saved.lay.get(cell) }
+    }
+  }
+
   if not puzzle.solution.lay.all((cell, _) => lay.has(cell)) { return none }
   if not lay.all(
     (cell, placement) => puzzle.solution.lay.has(cell) and mat.holds(cell, placement)
@@ -26,16 +52,97 @@ pub fn Draft.restore(self, puzzle: Puzzle) -> Work? {
     return none
   }
 
-  cuts = @cuts.filter(
-    cut => lay.has(cut.first) and lay.has(cut.second) and cut.first.touches(cut.second)
-  )
-  Work(lay, cuts: Set.of(cuts.map(cut => Edge.between(cut.first, cut.second))))
+  with_sound_cuts(lay, @cuts)
+}
+
+// Lays the cells out, and keeps those of the cuts that run between two of them.
+fn with_sound_cuts(lay: Map<Cell, Placement>, cuts: [Edge]) -> Work {
+  claim identical(result.lay, lay)
+  claim every saved: Work {
+    if (every cell: Cell { lay.get(cell) == saved.lay.get(cell) })
+        and (every cut: Edge { cuts.has(cut) == saved.cuts.has(cut) }) {
+      are_alike(result, saved)
+    }
+  }
+
+  sound =
+    cuts.filter(cut => lay.has(cut.first) and lay.has(cut.second) and cut.first.touches(cut.second))
+  spelled = sound.map(cut => Edge.between(cut.first, cut.second))
+  prove every cut in cuts {
+    if lay.has(cut.first) and lay.has(cut.second) and cut.first.touches(cut.second) {
+      sound.has(cut) and spelled.has(Edge.between(cut.first, cut.second))
+    }
+  }
+
+  work = Work(lay, cuts: Set.of(spelled))
+  prove every saved: Work {
+    if (every cell: Cell { lay.get(cell) == saved.lay.get(cell) })
+        and (every cut: Edge { cuts.has(cut) == saved.cuts.has(cut) }) {
+      are_alike(work, saved)
+    }
+  } by {
+    prove every cut in spelled { saved.cuts.has(cut) }
+    prove every a: Cell {
+      every b: Cell {
+        if saved.joins(a, b) { work.joins(a, b) }
+      }
+    }
+
+    prove every a: Cell {
+      every b: Cell {
+        if work.joins(a, b) { saved.joins(a, b) }
+      }
+    } by {
+      prove if cuts.has(Edge.between(a, b)) { spelled.has(Edge.between(a, b)) }
+    }
+  }
+
+  work
 }
 
 // A rug is kept, and not its price, so that it can be inspected again.
 fn Draft.restore_rug(self, puzzle: Puzzle) -> Work? {
-  work = try @restore(puzzle)
-  if puzzle.inspect(work).is_perfect() { work } else { none }
+  claim if result is some(work) {
+    work.has_the_cloth_of(puzzle.solution) and puzzle.inspect(work).is_perfect()
+  }
+
+  claim every saved: Work {
+    if @describes(saved) and is_rug_of(saved, puzzle) {
+      result is some(work) and are_alike(work, saved)
+    }
+  }
+
+  restored = @restore(puzzle)
+  prove every saved: Work {
+    if is_rug_of(saved, puzzle) { Mat.for_puzzle(puzzle).holds_all(saved) }
+  } by {
+    a_rug_is_on_the_mat(saved, puzzle, Mat.for_puzzle(puzzle))
+  }
+
+  work = try restored
+  found = puzzle.inspect(work)
+  prove every saved: Work {
+    if are_alike(work, saved) and is_rug_of(saved, puzzle) { found.is_perfect() }
+  } by {
+    rugs_are_alike(saved, work, puzzle.side, puzzle.sett)
+  }
+
+  if found.is_perfect() { work } else { none }
+}
+
+proof fn a_rug_is_on_the_mat(work: Work, puzzle: Puzzle, mat: Mat) {
+  require is_rug_of(work, puzzle) and mat.holds_the_frame(puzzle.side)
+  claim mat.holds_all(work)
+
+  prove every patch in work.patches() {
+    patch.placement.puts(patch.cell, patch.square) and mat.area.has(patch.square)
+  }
+}
+
+spec fn is_rug_of(work: Work, puzzle: Puzzle) -> Bool {
+  work.has_the_cloth_of(puzzle.solution)
+    and work.patches() returns _
+    and rug.is_rug(work.patches(), puzzle.side, puzzle.sett)
 }
 
 // The maps are keyed by the remnants' ids. Other files can only change them by `record`.
@@ -74,6 +181,14 @@ pub fn Ledger.record(edit self, id: Str, puzzle: Puzzle, work: Work) {
     @has_rug_within(id, puzzle, before.pieces().size)
   }
 
+  // A finished rug is kept, unless there's one as good already.
+  claim if work.pieces() returns pieces {
+    if is_rug_of(work, puzzle) { @has_rug_within(id, puzzle, pieces.size) }
+  }
+
+  // The work is what the next visit will start from.
+  claim @drafts.get(id) is some(saved) and saved.describes(work)
+
   // What's saved of the other remnants is left alone.
   claim every other: Text {
     other == id
@@ -84,7 +199,8 @@ pub fn Ledger.record(edit self, id: Str, puzzle: Puzzle, work: Work) {
   draft = Draft.of(work)
   @last_worked = id
   @drafts[id] = draft
-  rug = draft.restore_rug(puzzle) else return
-  if @best_rug(id, puzzle) is some(best) and best.pieces().size <= rug.pieces().size { return }
+  finished = draft.restore_rug(puzzle) else return
+  proof if are_alike(finished, work) { has_no_more_pieces(finished, work) }
+  if @best_rug(id, puzzle) is some(best) and best.pieces().size <= finished.pieces().size { return }
   @rugs[id] = draft
 }

@@ -10,6 +10,8 @@ const margin = 1
 const gap = 2
 
 pub fn Mat.for_puzzle(puzzle: Puzzle) -> Mat {
+  claim result.holds_the_frame(puzzle.side)
+
   remnant = Area.around(puzzle.cells())
   side = puzzle.side
 
@@ -40,8 +42,26 @@ pub fn Mat.lay(self, edit work: Work, cell: Cell, square: Cell, turn: Turn) {
   work.move(cell, Placement.putting(cell, square.plus(nudge), turn))
 }
 
+pub spec fn Mat.holds_the_frame(self, side: Int) -> Bool {
+  @area.first.x <= 0
+    and @area.first.y <= 0
+    and @area.last.x >= side - 1
+    and @area.last.y >= side - 1
+}
+
+// Whether all of the cloth is on the mat.
+pub spec fn Mat.holds_all(self, work: Work) -> Bool {
+  every cell, placement in work.lay {
+    any square: Cell { placement.puts(cell, square) and @area.has(square) }
+  }
+}
+
 // Whether a cell that's laid in this way is on the mat. It's safe for any placement at all.
 pub fn Mat.holds(self, cell: Cell, placement: Placement) -> Bool {
+  claim every square: Cell {
+    if placement.puts(cell, square) { result == @area.has(square) }
+  }
+
   turned = placement.turn.apply(cell)
   Area { first: @area.first.minus(turned), last: @area.last.minus(turned) }.has(placement.shift)
 }

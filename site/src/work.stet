@@ -11,6 +11,9 @@ pub type Work { pub readonly lay: Map<Cell, Placement>, pub readonly cuts: Set<E
     }
   }
 
+  // A cut has only one spelling.
+  claim every cut in @cuts { Edge.between(cut.first, cut.second) == cut }
+
 fn is_uncut(cuts: Set<Edge>, a: Cell, b: Cell) -> Bool {
   a.touches(b) and not cuts.has(Edge.between(a, b))
 }
@@ -21,6 +24,7 @@ spec fn lie_apart(lay: Map<Cell, Placement>, edge: Edge) -> Bool {
 
 // Lays cells out as given, with these cuts and any others that it takes to part them.
 pub fn Work.new(take lay: Map<Cell, Placement>, take cuts: Set<Edge> = Set<Edge>()) -> Work {
+  proved require every cut in cuts { Edge.between(cut.first, cut.second) == cut }
   claim identical(result.lay, old lay)
   claim every edge in old cuts { result.cuts.has(edge) }
   claim every edge in result.cuts { (old cuts).has(edge) or lie_apart(result.lay, edge) }
@@ -70,6 +74,7 @@ pub fn Work.patches(self) -> List<Patch> {
   claim every patch in result {
     @lay.get(patch.cell) == patch.placement
       and patch.square == patch.placement.square_of(patch.cell)
+      and patch.placement.puts(patch.cell, patch.square)
   }
 
   @lay.map((cell, placement) => Patch { cell, placement, square: placement.square_of(cell) })
@@ -81,14 +86,14 @@ pub fn Work.joins(self, a: Cell, b: Cell) -> Bool {
 }
 
 // Each of these cells but the first is joined to one that comes before it.
-spec fn Work.holds_together(self, cells: [Cell]) -> Bool {
+pub spec fn Work.holds_together(self, cells: [Cell]) -> Bool {
   every later in 1..cells.size {
     any earlier in 0..later { @joins(cells[earlier], cells[later]) }
   }
 }
 
 // No other cell is joined to any of these.
-spec fn Work.comes_away(self, cells: [Cell]) -> Bool {
+pub spec fn Work.comes_away(self, cells: [Cell]) -> Bool {
   every cell in cells {
     every other: Cell {
       if @joins(cell, other) { cells.has(other) }
@@ -162,7 +167,7 @@ pub fn Work.pieces(self) -> List<List<Cell>> {
 }
 
 // Cloth that holds together, and starts outside a piece, never gets into it.
-proof fn stays_outside(work: Work, cells: [Cell], count: Int, piece: [Cell]) {
+pub proof fn stays_outside(work: Work, cells: [Cell], count: Int, piece: [Cell]) {
   require 1 <= count <= cells.size and work.holds_together(cells)
   require work.comes_away(piece) and not piece.has(cells[0])
   claim every at in 0..count { not piece.has(cells[at]) }
@@ -200,7 +205,10 @@ spec fn Work.lies_across(self, a: Cell, b: Cell, line: Edge) -> Bool {
 // The edges of the cloth that lie under a line of the table, through all of its layers. An edge
 // counts only if the cells on its two sides still lie as they were woven.
 pub fn Work.edges_under(self, line: Edge) -> List<Edge> {
-  claim every edge in result { @lies_across(edge.first, edge.second, line) }
+  claim every edge in result {
+    @lies_across(edge.first, edge.second, line) and Edge.between(edge.first, edge.second) == edge
+  }
+
   claim every a: Cell {
     every b: Cell {
       if a.touches(b) and @lies_across(a, b, line) { result.has(Edge.between(a, b)) }
