@@ -81,5 +81,14 @@ pub fn Puzzle.inspect(self, work: Work) -> rug.Inspection {
 }
 
 pub fn Puzzle.price(self, pieces: Int) -> Int {
+  claim if pieces == @target { result == 3 * @side * @side }
+
   price.pounds(u16(@side * @side), u16(@target), u16(pieces))
+}
+
+pub proof fn fewer_pieces_fetch_more(puzzle: Puzzle, fewer: Int, more: Int) {
+  require 1 <= fewer < more
+  claim if puzzle.price(fewer) returns higher {
+    if puzzle.price(more) returns lower { higher > lower }
+  }
 }

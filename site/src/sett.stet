@@ -86,6 +86,10 @@ pub type Match = perfect | colors_break | weave_breaks
 // Judges a seam between pieces that lie in these two ways. If both faults are there, it's the
 // weave that is named, since no sliding would cure that.
 pub fn Sett.judge(self, a: Placement, b: Placement) -> Match {
+  // The weave is blamed just when the two pieces' ribs would be seen to lean different ways.
+  spec origin = Cell { x: 0, y: 0 }
+  claim (result == :weave_breaks) == (@look(origin, a.turn).lean != @look(origin, b.turn).lean)
+
   if lean(a.turn) != lean(b.turn) { return :weave_breaks }
   if not @runs_agree(columns_of(a), columns_of(b)) { return :colors_break }
   if not @runs_agree(rows_of(a), rows_of(b)) { return :colors_break }
