@@ -2,8 +2,9 @@
 import ./cloths { Cloth }
 import ./puzzle { Puzzle }
 
-// The id goes in addresses and in saved games, so it mustn't change. The sketch has the remnant on
-// the left and a rug that's made from it on the right, as `Puzzle.parse` reads them.
+// The id goes in addresses and in saved games, so it mustn't change (published.tests). The sketch
+// has the remnant on the left and a rug that's made from it on the right, as `Puzzle.parse` reads
+// them.
 pub data Remnant { key id: Text, title: Text, cloth: Cloth, note: Text, sketch: Text }
 
 pub fn Remnant.puzzle(self) -> Puzzle {
