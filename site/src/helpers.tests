@@ -15,10 +15,10 @@ pub fn swipe(tab: BrowserTab, points: [(F64, F64)]) {
 pub fn figures(tab: BrowserTab) -> List<Text> { tab.texts(css("main > header dd")) }
 
 // The squares that a piece's drawing spans, as its left, top, width and height. The largest is 0.
-pub fn span(tab: BrowserTab, piece: Int, side: Int = 5) -> List<Int> {
+pub fn span(tab: BrowserTab, piece: Int, side: Int = 5, part: Str = "cloth") -> List<Int> {
   wait(300ms)
   frame = tab.bounding_box(css(".frame"))
-  box = tab.bounding_boxes(css(".piece .cloth"))[piece]
+  box = tab.bounding_boxes(css(".piece .{part}"))[piece]
   [box.x - frame.x, box.y - frame.y, box.width, box.height].map(
     pixels => (pixels * F64(side) / frame.width).round().to_int() else panic("no size")
   )

@@ -2,7 +2,7 @@ import json
 import test_tabs { css, open_blank_tab, open_tab }
 import ./book
 import ./grid { Cell }
-import ./helpers { finish_the_darn }
+import ./helpers { cut_the_corner, finish_the_darn, swipe }
 import ./ledger { Ledger }
 import ./work { Work }
 
@@ -56,4 +56,20 @@ test "a rug that's made all sideways passes, and is drawn over the frame" {
   tab.visit("/")
   (rug, frame) = (tab.bounding_box(css(".rug")), tab.bounding_box(css(".frame")))
   expect (rug.x - frame.x).abs() + (rug.y - frame.y).abs() < 1.0
+}
+
+// The solution's large piece is upright and unshifted, so a rug that was drawn from it would show.
+test "the rug lies as the player laid it, on the table and on the shelf" {
+  tab = open_tab("/")
+  cut_the_corner(tab)
+
+  // Each piece gets a half turn, which takes the hole to 2, 1.
+  swipe(tab, [(-3.5, 2.5), (3.5, 2.5)])
+  for _ in 0..2 { swipe(tab, [(-6.5, 1.5)]) }
+  for _ in 0..2 { swipe(tab, [(3.5, 2.5)]) }
+  swipe(tab, [(-6.5, 2.5), (2.5, 3.5)])
+  laid = "translate(4 4) rotate(180 0.5 0.5)"
+  expect tab.attribute(css("#table .rug path"), "transform") == laid
+  tab.click("Remnants")
+  expect tab.attribute(css(".shelf .rug path"), "transform") == laid
 }
