@@ -20,6 +20,9 @@ CELLS = {(x, y): letter for y, row in enumerate(SKETCH) for x, letter in enumera
 TURNS = ["upright", "quarter", "half", "three_quarters"]
 WIDE, TALL = (1280, 800), (700, 1100)
 
+STITCHES, RED, BLUE = (0xFF, 0xFB, 0xE8), (0xFF, 0x6B, 0x5E), (0x6F, 0xE0, 0xFF)
+TRACE, MAT, CHALK, TAG = (0xFF, 0xFF, 0xFF), (0x1D, 0x28, 0x26), (0xFF, 0xC4, 0xEC), (0xEC, 0xD7, 0xA7)
+
 
 class Placement(namedtuple("Placement", "quarters x y")):
     """Turned clockwise about the middle of the cloth's first cell, and then slid."""
@@ -36,6 +39,20 @@ class Placement(namedtuple("Placement", "quarters x y")):
 
 
 SOLVED = {"a": Placement(0, -3, 2), "b": Placement(0, 0, -1), "c": Placement(0, 0, 2)}
+
+
+def level(y, start, end):
+    return {((x, y), (x + 1, y)) for x in range(start, end)}
+
+
+def upright(x, start, end):
+    return {((x, y), (x, y + 1)) for y in range(start, end)}
+
+
+SQUARES = {(x, y) for x in range(SIDE) for y in range(SIDE)}
+LINES = {line for at in range(1, SIDE) for line in level(at, 0, SIDE) | upright(at, 0, SIDE)}
+ROUND_A = level(5, 1, 4) | upright(1, 5, 6) | upright(4, 5, 6)
+ROUND_C = level(2, 2, 6) | level(3, 2, 6) | upright(2, 2, 3)
 
 
 class Table:
@@ -61,9 +78,18 @@ class Table:
     def colors(self, points):
         return self.tab.colors([self.in_window(*point) for point in points])
 
+    def showing(self, color, lines):
+        """Those of the lines that have this color somewhere along their middles."""
+        lines, steps = sorted(lines), [0.2 + step / 100 for step in range(61)]
+        seen = self.colors([(ax + (bx - ax) * t, ay + (by - ay) * t) for (ax, ay), (bx, by) in lines for t in steps])
+        return {lines[at // len(steps)] for at, found in enumerate(seen) if is_near(found, color)}
 
-def distance(a, b):
-    return max(abs(one - other) for one, other in zip(a, b))
+    def mouse(self, event, x, y):
+        self.tab.mouse(event, self.in_window(x, y))
+
+
+def is_near(a, b, within=12):
+    return all(abs(one - other) <= within for one, other in zip(a, b))
 
 
 def woven(column, row):
@@ -85,7 +111,21 @@ def count_wrong_threads(table, margin):
         if woven(column, row)
     ]
     seen = table.colors([point for point, _ in crossings])
-    return sum(distance(color, wanted) > 12 for color, (_, wanted) in zip(seen, crossings))
+    return sum(not is_near(color, wanted) for color, (_, wanted) in zip(seen, crossings))
+
+
+def count_wrong_tassels(table):
+    """Every other upright thread runs on past the top and the bottom of the rug."""
+    laid, threads = table.pieces["b"], range(1, 16 * SIDE, 2)
+    numbers = [16 * laid.x + 15 - at if laid.quarters in (1, 2) else at - 16 * laid.x for at in threads]
+    wanted = [YARNS[THREADS[number % len(THREADS)]] for number in numbers]
+    seen = table.colors([(at / 16, y) for y in [-0.1, SIDE + 0.1] for at in threads])
+    return sum(not is_near(color, yarn) for color, yarn in zip(seen, wanted * 2))
+
+
+def expect_lines(table, what, color, wanted, among=LINES):
+    seen = table.showing(color, among)
+    expect(seen == wanted, f"{what}: not seen on {sorted(wanted - seen)}, and wrongly seen on {sorted(seen - wanted)}")
 
 
 def expect(is_true, complaint):
@@ -105,11 +145,71 @@ def a_finished_rug_is_the_players_cloth_with_no_seam_in_sight(tab):
         table = Table(tab, {letter: laid.turned_in_frame(quarters) for letter, laid in SOLVED.items()})
         wrong = count_wrong_threads(table, margin=0)
         expect(wrong == 0, f"{wrong} crossings are wrong in the {TURNS[quarters]} rug")
+        expect(count_wrong_tassels(table) == 0, f"the {TURNS[quarters]} rug hasn't its own fringe")
+
+
+def each_seam_shows_its_own_mark(tab):
+    # One patch is right, and the other has had a half turn.
+    table = Table(tab, {**SOLVED, "c": Placement(2, 7, 2)})
+    expect_lines(table, "stitches", STITCHES, ROUND_A)
+    expect_lines(table, "red zigzags", RED, ROUND_C)
+    expect_lines(table, "blue dots", BLUE, set())
+
+    # Now it stands on end, with one cell in the gap and three on top of the large piece.
+    table = Table(tab, {**SOLVED, "c": Placement(1, 2, -1)})
+    expect_lines(table, "stitches", STITCHES, ROUND_A - level(5, 2, 3))
+    expect_lines(table, "blue dots", BLUE, upright(2, 2, 3))
+    middles = {(x, y): ((x, y + 0.375), (x + 1, y + 0.375)) for x, y in SQUARES}
+    doubled = {middles[2, y] for y in [1, 3, 4]}
+    expect_lines(table, "hatching", RED, doubled, among=middles.values())
+
+
+def the_seams_fade_once_the_last_piece_is_let_go(tab):
+    table = Table(tab, {**SOLVED, "a": Placement(0, -9, 2)})
+    table.mouse("mousePressed", -4.5, 5.5)
+    table.mouse("mouseMoved", 1.5, 5.5)
+    table.pieces = SOLVED
+    table.settle()
+    expect_lines(table, "stitches while it's held", STITCHES, ROUND_A | ROUND_C)
+
+    table.mouse("mouseReleased", 1.5, 5.5)
+    tab.show_moment(0.3)
+    expect_lines(table, "stitches as it's let go", STITCHES, ROUND_A | ROUND_C)
+    tab.show_moment(1.1)
+    expect_lines(table, "stitches at full strength partway", STITCHES, set())
+    expect(count_wrong_threads(table, margin=0) > 0, "the seams vanished, and didn't fade")
+    tab.show_moment(2.5)
+    expect(count_wrong_threads(table, margin=0) == 0, "the seams are still in sight")
+    expect(count_wrong_tassels(table) == 0, "the fringe isn't in sight")
+    tag = tab.box(".ticket .price")
+    expect(is_near(tab.colors([(tag["x"] - 30, tag["y"] + 30)])[0], TAG, within=20), "the price tag isn't in sight")
+
+    tab.click(".ticket input")
+    table.settle()
+    expect_lines(table, "stitches that were asked for", STITCHES, ROUND_A | ROUND_C)
+
+
+def a_cut_is_seen_as_it_is_chalked_traced_and_made(tab):
+    table = Table(tab, dict.fromkeys("abc", Placement(0, -9, 0)))
+    cut, untouched = upright(-7, 1, 2), upright(-5, 5, 6)
+    joins = level(3, -5, -3) | level(4, -5, -3) | level(1, -7, -3)
+    among = joins | cut | untouched
+    for _ in range(2):
+        tab.click(".actions button:last-child")
+    expect_lines(table, "chalk", CHALK, joins, among)
+    table.mouse("mousePressed", -7, 1)
+    table.mouse("mouseMoved", -7, 2)
+    expect_lines(table, "the trace", TRACE, cut, among)
+    table.mouse("mouseReleased", -7, 2)
+    expect_lines(table, "the cut", MAT, cut, among)
 
 
 CHECKS = [
     a_piece_shows_its_own_threads_face_up_at_each_turn,
     a_finished_rug_is_the_players_cloth_with_no_seam_in_sight,
+    each_seam_shows_its_own_mark,
+    the_seams_fade_once_the_last_piece_is_let_go,
+    a_cut_is_seen_as_it_is_chalked_traced_and_made,
 ]
 
 
