@@ -21,7 +21,8 @@ TURNS = ["upright", "quarter", "half", "three_quarters"]
 WIDE, TALL = (1280, 800), (700, 1100)
 
 STITCHES, RED, BLUE = (0xFF, 0xFB, 0xE8), (0xFF, 0x6B, 0x5E), (0x6F, 0xE0, 0xFF)
-TRACE, MAT, CHALK, TAG = (0xFF, 0xFF, 0xFF), (0x1D, 0x28, 0x26), (0xFF, 0xC4, 0xEC), (0xEC, 0xD7, 0xA7)
+TRACE, MAT, CHALK = (0xFF, 0xFF, 0xFF), (0x1D, 0x28, 0x26), (0xFF, 0xC4, 0xEC)
+FRAME, TAG = (0xF3, 0xEC, 0xD9), (0xEC, 0xD7, 0xA7)
 
 
 class Placement(namedtuple("Placement", "quarters x y")):
@@ -189,6 +190,11 @@ def the_seams_fade_once_the_last_piece_is_let_go(tab):
     expect_lines(table, "stitches that were asked for", STITCHES, ROUND_A | ROUND_C)
 
 
+def the_frame_is_chalked_on_the_mat(tab):
+    sides = level(0, 0, SIDE) | level(SIDE, 0, SIDE) | upright(0, 0, SIDE) | upright(SIDE, 0, SIDE)
+    expect_lines(Table(tab, dict.fromkeys("abc", Placement(0, -9, 0))), "the frame", FRAME, sides, sides | LINES)
+
+
 def a_cut_is_seen_as_it_is_chalked_traced_and_made(tab):
     table = Table(tab, dict.fromkeys("abc", Placement(0, -9, 0)))
     cut, untouched = upright(-7, 1, 2), upright(-5, 5, 6)
@@ -209,6 +215,7 @@ CHECKS = [
     a_finished_rug_is_the_players_cloth_with_no_seam_in_sight,
     each_seam_shows_its_own_mark,
     the_seams_fade_once_the_last_piece_is_let_go,
+    the_frame_is_chalked_on_the_mat,
     a_cut_is_seen_as_it_is_chalked_traced_and_made,
 ]
 

@@ -62,3 +62,11 @@ test "a worse rug from another tab doesn't replace a better one, though its work
   first.click("Remnants")
   expect first.texts(css(".shelf .tag")) == ["£75"]
 }
+
+test "undoing the only step is saved too" {
+  tab = open_tab("/")
+  cut_the_corner(tab)
+  tab.click("Undo")
+  tab.reload()
+  expect figures(tab)[0] == "1"
+}

@@ -69,3 +69,10 @@ test "the shortcuts work when nothing has the focus, and not behind a dialog" {
   press_all(tab, "c escape")
   expect tab.count(css("dialog")) == 0 and tab.attribute("Mend", "aria-pressed") == "true"
 }
+
+test "the keyboard can't carry a piece out of a finished rug" {
+  tab = open_tab("/")
+  finish_the_darn(tab)
+  press_all(tab, "right ".repeat(9) + "space left space")
+  expect span(tab, 0) == [0, 0, 5, 5] and tab.count(css(".ticket")) == 1
+}
