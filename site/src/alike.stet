@@ -1,9 +1,9 @@
 // Two works may keep their cells and cuts in different orders, as when one has been saved and read
 // back. This proves that the order makes no difference to the count or the inspection.
-import ./grid { Cell }
+import ./grid { Cell, Edge }
 import ./rug { is_rug }
 import ./sett { Sett }
-import ./work { Work, stays_outside }
+import ./work { Work, lie_apart, stays_outside }
 
 // Every cell lies in the same way in both, and is joined to the same cells.
 pub spec fn are_alike(a: Work, b: Work) -> Bool {
@@ -12,11 +12,38 @@ pub spec fn are_alike(a: Work, b: Work) -> Bool {
   }
 }
 
+// The work has each listed cut that runs through its cloth, and no other but where cells lie apart.
+pub spec fn is_cut_as_listed(work: Work, cuts: [Edge]) -> Bool {
+  (every cut in cuts {
+    if work.lay.has(cut.first) and work.lay.has(cut.second) and cut.first.touches(cut.second) {
+      work.cuts.has(Edge.between(cut.first, cut.second))
+    }
+  })
+    and every cut in work.cuts {
+      lie_apart(work.lay, cut)
+        or any listed in cuts { Edge.between(listed.first, listed.second) == cut }
+    }
+}
+
+pub proof fn has_the_same_joins(restored: Work, saved: Work, cuts: [Edge]) {
+  require every cell: Cell { restored.lay.get(cell) == saved.lay.get(cell) }
+  require every cut: Edge { cuts.has(cut) == saved.cuts.has(cut) }
+  require is_cut_as_listed(restored, cuts)
+  claim are_alike(restored, saved)
+
+  prove every a: Cell {
+    every b: Cell {
+      if restored.joins(a, b) { saved.joins(a, b) }
+    }
+  } by {
+    prove if cuts.has(Edge.between(a, b)) { restored.cuts.has(Edge.between(a, b)) }
+  }
+}
+
 pub proof fn rugs_are_alike(a: Work, b: Work, side: Int, sett: Sett) {
   require are_alike(a, b) and is_rug(a.patches(), side, sett)
   claim is_rug(b.patches(), side, sett)
 
-  has_the_patches(a, b)
   has_the_patches(b, a)
 }
 

@@ -1,6 +1,8 @@
 // What's kept between visits: the work on each remnant, and the best rug that was made from it.
 import json { Json }
-import ./alike { are_alike, has_no_more_pieces, rugs_are_alike }
+import ./alike {
+  are_alike, has_no_more_pieces, has_the_same_joins, is_cut_as_listed, rugs_are_alike,
+}
 import ./grid { Cell, Edge, Placement }
 import ./mat { Mat }
 import ./puzzle { Puzzle }
@@ -39,11 +41,6 @@ pub fn Draft.restore(self, puzzle: Puzzle) -> Work? {
 
   lay = Map.of_pairs(@lay)
   mat = Mat.for_puzzle(puzzle)
-  prove every saved: Work {
-    if @describes(saved) {
-      every cell: Cell { lay.get(cell) == saved.lay.get(cell) }
-    }
-  }
 
   if not puzzle.solution.lay.all((cell, _) => lay.has(cell)) { return none }
   if not lay.all(
@@ -52,52 +49,23 @@ pub fn Draft.restore(self, puzzle: Puzzle) -> Work? {
     return none
   }
 
-  with_sound_cuts(lay, @cuts)
+  restored = with_sound_cuts(lay, @cuts)
+  prove every saved: Work {
+    if @describes(saved) { are_alike(restored, saved) }
+  } by {
+    has_the_same_joins(restored, saved, @cuts)
+  }
+
+  restored
 }
 
 // Lays the cells out, and keeps those of the cuts that run between two of them.
 fn with_sound_cuts(lay: Map<Cell, Placement>, cuts: [Edge]) -> Work {
-  claim identical(result.lay, lay)
-  claim every saved: Work {
-    if (every cell: Cell { lay.get(cell) == saved.lay.get(cell) })
-        and (every cut: Edge { cuts.has(cut) == saved.cuts.has(cut) }) {
-      are_alike(result, saved)
-    }
-  }
+  claim identical(result.lay, lay) and is_cut_as_listed(result, cuts)
 
   sound =
     cuts.filter(cut => lay.has(cut.first) and lay.has(cut.second) and cut.first.touches(cut.second))
-  spelled = sound.map(cut => Edge.between(cut.first, cut.second))
-  prove every cut in cuts {
-    if lay.has(cut.first) and lay.has(cut.second) and cut.first.touches(cut.second) {
-      sound.has(cut) and spelled.has(Edge.between(cut.first, cut.second))
-    }
-  }
-
-  work = Work(lay, cuts: Set.of(spelled))
-  prove every saved: Work {
-    if (every cell: Cell { lay.get(cell) == saved.lay.get(cell) })
-        and (every cut: Edge { cuts.has(cut) == saved.cuts.has(cut) }) {
-      are_alike(work, saved)
-    }
-  } by {
-    prove every cut in spelled { saved.cuts.has(cut) }
-    prove every a: Cell {
-      every b: Cell {
-        if saved.joins(a, b) { work.joins(a, b) }
-      }
-    }
-
-    prove every a: Cell {
-      every b: Cell {
-        if work.joins(a, b) { saved.joins(a, b) }
-      }
-    } by {
-      prove if cuts.has(Edge.between(a, b)) { spelled.has(Edge.between(a, b)) }
-    }
-  }
-
-  work
+  Work(lay, cuts: Set.of(sound.map(cut => Edge.between(cut.first, cut.second))))
 }
 
 // A rug is kept, and not its price, so that it can be inspected again.
@@ -133,10 +101,6 @@ fn Draft.restore_rug(self, puzzle: Puzzle) -> Work? {
 proof fn a_rug_is_on_the_mat(work: Work, puzzle: Puzzle, mat: Mat) {
   require is_rug_of(work, puzzle) and mat.holds_the_frame(puzzle.side)
   claim mat.holds_all(work)
-
-  prove every patch in work.patches() {
-    patch.placement.puts(patch.cell, patch.square) and mat.area.has(patch.square)
-  }
 }
 
 spec fn is_rug_of(work: Work, puzzle: Puzzle) -> Bool {

@@ -158,7 +158,6 @@ fn seams_between(patches: [Patch], work: Work, sett: Sett) -> List<Seam> {
     }
 
     for j, b in patches {
-      invariant every seam in seams { is_a_seam(seam, patches, work, sett) }
       invariant every done in patches[..i] {
         every other in patches {
           if would_be_sewn(done, other, work) { seams.has(seam_of(done, other, sett)) }

@@ -18,7 +18,7 @@ fn is_uncut(cuts: Set<Edge>, a: Cell, b: Cell) -> Bool {
   a.touches(b) and not cuts.has(Edge.between(a, b))
 }
 
-spec fn lie_apart(lay: Map<Cell, Placement>, edge: Edge) -> Bool {
+pub spec fn lie_apart(lay: Map<Cell, Placement>, edge: Edge) -> Bool {
   lay.has(edge.first) and lay.has(edge.second) and lay[edge.first] != lay[edge.second]
 }
 
