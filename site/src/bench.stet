@@ -167,6 +167,8 @@ fn smallest_new_piece(before: Work, after: Work) -> List<Cell>? {
 
 // Gives the chosen piece a quarter turn, whether it's lying on the table or being carried.
 pub fn Bench.turn(edit self) {
+  claim if old @is_carrying() { identical(@settled_work(), old @settled_work()) }
+
   cell = @chosen else return
   if not @can_turn() { return }
   before = copy @work
