@@ -70,3 +70,13 @@ test "undoing the only step is saved too" {
   tab.reload()
   expect figures(tab)[0] == "1"
 }
+
+test "Undo in a tab that was left open doesn't erase what another has done since" {
+  first = open_tab("/")
+  cut_the_corner(first)
+  second = open_tab("/")
+  frame_the_body(second)
+  first.press("ctrl+z")
+  second.reload()
+  expect span(second, 0) == [0, 0, 5, 5]
+}
