@@ -1,4 +1,5 @@
-import test_tabs { css, open_blank_tab, open_tab }
+import random
+import test_tabs { BrowserTab, css, open_blank_tab, open_tab }
 import ./helpers { cut_the_corner, figures, finish_the_darn, frame_the_body, span, swipe }
 
 with test_tabs
@@ -79,4 +80,43 @@ test "Undo in a tab that was left open doesn't erase what another has done since
   first.press("ctrl+z")
   second.reload()
   expect span(second, 0) == [0, 0, 5, 5]
+}
+
+table Act | keys: Str {
+  cut     | "c right space down down down down down space up up up up up"
+  mend    | "n space down down down down down space up up up up up"
+  carry   | "m space right space"
+  turn    | "m space r space"
+  undo    | "ctrl+z"
+  redo    | "ctrl+shift+z"
+}
+
+fn cloth_shown(tab: BrowserTab) -> List<List<Text?>> {
+  List.filled_by(tab.count(css(".piece")), at => {
+    piece = ":nth-child({at + 1} of .piece)"
+    [
+      tab.attribute(css(piece), "style"),
+      tab.attribute(css("{piece} .cloth"), "d"),
+      tab.attribute(css("{piece} .cuts"), "d"),
+    ]
+  })
+}
+
+// A tab that showed anything else would save it over the newer work, at its next step.
+test "whichever tab is played in, both show the work that's saved" {
+  set_time_limit(120s)
+  var rng = random.new(each(1, 2, 3))
+  tabs = [open_tab("/"), open_tab("/")]
+  for _ in 0..12 {
+    at = rng.below(2)
+    (played, left) = (tabs[at], tabs[1 - at])
+
+    // The other tab may have been left in the middle of a cut or a move.
+    if rng.below(2) == 0 { left.press("space") }
+    for key in Act.all[rng.below(Act.all.size)].keys.words() { played.press(key) }
+    left.press("escape")
+    expect cloth_shown(left) == cloth_shown(played)
+  }
+
+  expect cloth_shown(open_tab("/")) == cloth_shown(tabs[0])
 }
