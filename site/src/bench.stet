@@ -215,6 +215,15 @@ fn Bench.go_to(edit self, take step: Work) {
   @work = step
 }
 
+// Goes on from work that was done elsewhere. The history is forgotten, since a step back into it
+// would wipe out that work.
+pub fn Bench.take_up(edit self, work: Work) {
+  proved require work.has_the_cloth_of(@puzzle.solution)
+  claim @settled_work() == work
+
+  if work != @settled_work() { self = Bench { ..Bench(@puzzle, saved: work), hint: @hint } }
+}
+
 // Lays the remnant out whole again. This can be undone too.
 pub fn Bench.start_over(edit self) {
   claim @work.is_whole_at(@mat.home)

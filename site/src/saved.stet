@@ -6,7 +6,10 @@ import ./ledger { Ledger }
 import ./puzzle { Puzzle }
 import ./work { Work }
 
-live slot = storage.slot("tweed-ledger", Ledger())
+// How many times the ledger has been changed by something other than this tab.
+pub var outside_changes = 0
+
+live slot = storage.slot("tweed-ledger", Ledger(), on.outside_change: @outside_changes += 1)
 pub live ledger = @slot.value
 
 pub fn open(remnant: Remnant) -> Bench {
@@ -17,6 +20,10 @@ pub fn open(remnant: Remnant) -> Bench {
   if @ledger.drafts.is_empty() and remnant.id == book.remnants[0].id { bench.hint = :all_cuts }
 
   bench
+}
+
+pub fn catch_up(id: Str, edit bench: Bench) {
+  if @ledger.work_on(id, bench.puzzle) is some(work) { bench.take_up(work) }
 }
 
 pub fn record(id: Str, puzzle: Puzzle, work: Work) {

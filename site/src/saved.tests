@@ -50,18 +50,21 @@ test "only looking at a remnant saves nothing" {
 }
 
 test "a worse rug from another tab doesn't replace a better one, though its work is kept" {
-  first = open_tab("/")
+  first = open_tab("/", browser: "other")
   second = open_tab("/")
   cut_the_corner(second)
   frame_the_body(second)
   finish_the_darn(first)
+
+  // The second tab mustn't hear of the better rug, or it would take that up.
+  second.store(:local, "tweed-ledger", first.stored(:local, "tweed-ledger"), is_heard: false)
   second.click("Cut")
   swipe(second, [(0.0, 1.0), (5.0, 1.0)])
   swipe(second, [(-3.5, 2.5), (1.5, 2.5)])
-  first.reload()
-  expect figures(first) == ["3", "2", "£57"]
-  first.click("Remnants")
-  expect first.texts(css(".shelf .tag")) == ["£75"]
+  second.reload()
+  expect figures(second) == ["3", "2", "£57"]
+  second.click("Remnants")
+  expect second.texts(css(".shelf .tag")) == ["£75"]
 }
 
 test "undoing the only step is saved too" {
@@ -119,4 +122,27 @@ test "whichever tab is played in, both show the work that's saved" {
   }
 
   expect cloth_shown(open_tab("/")) == cloth_shown(tabs[0])
+}
+
+test "work on another remnant leaves this tab its history, and the piece in its hand" {
+  first = open_tab("/")
+  cut_the_corner(first)
+  first.point_at(css("#table"), -8.5, 0.5)
+  first.pointer_down()
+  first.point_at(css("#table"), 0.5, 0.5)
+  swipe(open_tab("/?remnant=drawer"), [(-7.0, 0.0), (-7.0, 4.0)])
+  first.pointer_up()
+  expect span(first, 0) == [0, 0, 5, 5]
+  for _ in 0..2 { first.click("Undo") }
+  expect span(first, 0) == [-9, 0, 7, 5]
+}
+
+test "work that couldn't be saved stays on the table when another remnant is" {
+  first = open_tab("/")
+  cut_the_corner(first)
+  first.set_storage_full(true)
+  frame_the_body(first)
+  first.set_storage_full(false)
+  swipe(open_tab("/?remnant=drawer"), [(-7.0, 0.0), (-7.0, 4.0)])
+  expect span(first, 0) == [0, 0, 5, 5]
 }

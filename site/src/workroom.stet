@@ -37,6 +37,12 @@ pub view Workroom(remnant: Remnant, number: Int, next: Remnant?, on.browse, chil
     }
   }
 
+  task follow_other_tabs {
+    restart on saved.outside_changes
+
+    saved.catch_up(remnant.id, edit @bench)
+  }
+
   task hide_seams {
     restart on @is_sewn
 
