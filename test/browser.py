@@ -70,7 +70,7 @@ class Tab:
         expression = f"({function})(...{json.dumps(args)})"
         reply = self.call("Runtime.evaluate", expression=expression, awaitPromise=True, returnByValue=True)
         if "exceptionDetails" in reply:
-            raise RuntimeError(reply["result"].get("description"))
+            raise RuntimeError(reply["exceptionDetails"]["exception"].get("description"))
         return reply["result"].get("value")
 
     def open(self, path, stored, ready, size):
@@ -82,12 +82,15 @@ class Tab:
         self.call("Page.navigate", url=self.address + path, until="Page.loadEventFired")
         self.call("Animation.enable")
         self.call("Animation.setPlaybackRate", playbackRate=0)
+        self.wait_for(ready)
+
+    def wait_for(self, selector):
         self.run("""async selector => {
           for (let frame = 0; !document.querySelector(selector); frame++) {
             if (frame > 1200) throw Error(`${selector} was never drawn`)
             await new Promise(requestAnimationFrame)
           }
-        }""", ready)
+        }""", selector)
 
     def draw(self):
         self.run("async () => { for (let n = 0; n < 2; n++) await new Promise(requestAnimationFrame) }")
@@ -129,21 +132,30 @@ def find_chromium():
     sys.exit("Chromium isn't on PATH, and CHROME_PATH doesn't name it.")
 
 
-@contextlib.contextmanager
-def open_site(folder, time_limit=300):
+def serve(folder, time_limit=300):
+    """Returns the site's address. It's served until the script ends, which it must within the limit."""
     signal.signal(signal.SIGALRM, lambda *_: sys.exit(f"This took over {time_limit} seconds."))
     signal.alarm(time_limit)
     server = http.server.ThreadingHTTPServer(("127.0.0.1", 0), functools.partial(QuietHandler, directory=folder))
     threading.Thread(target=server.serve_forever, daemon=True).start()
-    with tempfile.TemporaryDirectory(ignore_cleanup_errors=True) as profile:
-        # Chromium is driven through descriptors 3 and 4, and ends when they close. It's only shown
-        # our own site, and its sandbox won't start in a container.
-        command = ["sh", "-c", 'exec "$@" 3<&0 4>&1 >/dev/null 2>&1', "sh", find_chromium(),
-                   "--headless", "--remote-debugging-pipe", "--no-sandbox", "--disable-gpu",
-                   "--disable-dev-shm-usage", "--disable-background-networking", "--no-first-run",
-                   "--force-color-profile=srgb", f"--user-data-dir={profile}"]
-        with subprocess.Popen(command, stdin=subprocess.PIPE, stdout=subprocess.PIPE) as chromium:
-            try:
-                yield Tab(chromium, f"http://127.0.0.1:{server.server_port}/")
-            finally:
-                chromium.terminate()
+    return f"http://127.0.0.1:{server.server_port}/"
+
+
+def new_profile():
+    return tempfile.TemporaryDirectory(ignore_cleanup_errors=True)
+
+
+@contextlib.contextmanager
+def open_browser(address, profile):
+    """Afterward all of its processes are killed, with no chance to save anything, as in a crash."""
+    # Chromium is driven through descriptors 3 and 4, and ends when they close. It's only shown
+    # our own site, and its sandbox won't start in a container.
+    command = ["sh", "-c", 'exec "$@" 3<&0 4>&1 >/dev/null 2>&1', "sh", find_chromium(),
+               "--headless", "--remote-debugging-pipe", "--no-sandbox", "--disable-gpu",
+               "--disable-dev-shm-usage", "--disable-background-networking", "--no-first-run",
+               "--force-color-profile=srgb", f"--user-data-dir={profile}"]
+    with subprocess.Popen(command, stdin=subprocess.PIPE, stdout=subprocess.PIPE, start_new_session=True) as chromium:
+        try:
+            yield Tab(chromium, address)
+        finally:
+            os.killpg(chromium.pid, signal.SIGKILL)

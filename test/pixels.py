@@ -9,7 +9,7 @@ import sys
 from collections import namedtuple
 
 sys.dont_write_bytecode = True
-from browser import open_site
+from browser import new_profile, open_browser, serve
 
 # One-Way Cloth reads differently backward, so no wrong way round looks like the right one.
 SKETCH = ["..cccc.", "bbbbbb.", "bbbbbb.", "bb..aaa", "bbbbbb.", "bbbbbb.", "b...bb."]
@@ -222,7 +222,7 @@ CHECKS = [
 
 def main():
     failures = 0
-    with open_site(os.environ["SITE"]) as tab:
+    with new_profile() as profile, open_browser(serve(os.environ["SITE"]), profile) as tab:
         for check in CHECKS:
             try:
                 check(tab)
