@@ -1,5 +1,5 @@
 import random
-import test_tabs { BrowserTab, css, open_blank_tab, open_tab }
+import test_tabs { BrowserTab, TabStorageArea, css, open_blank_tab, open_tab }
 import ./helpers { cut_the_corner, figures, finish_the_darn, frame_the_body, span, swipe }
 
 with test_tabs
@@ -65,6 +65,14 @@ test "a worse rug from another tab doesn't replace a better one, though its work
   expect figures(second) == ["3", "2", "£57"]
   second.click("Remnants")
   expect second.texts(css(".shelf .tag")) == ["£75"]
+}
+
+test "whatever the player does, all that's saved goes where a crash can't take it" {
+  set_time_limit(120s)
+  tab = open_tab("/")
+  finish_the_darn(tab)
+  tab.run_random_steps(20)
+  expect TabStorageArea.all.filter(area => not tab.stored_keys(area).is_empty()) == [:unsent]
 }
 
 test "undoing the only step is saved too" {
