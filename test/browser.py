@@ -78,6 +78,7 @@ class Tab:
         self.call("Emulation.setDeviceMetricsOverride", width=size[0], height=size[1],
                   deviceScaleFactor=PIXEL_RATIO, mobile=False)
         self.call("Page.navigate", url=self.address + "icon.svg", until="Page.loadEventFired")
+        self.call("Storage.clearDataForOrigin", origin=self.address.rstrip("/"), storageTypes="indexeddb")
         self.run("stored => { localStorage.clear(); Object.assign(localStorage, stored) }", stored)
         self.call("Page.navigate", url=self.address + path, until="Page.loadEventFired")
         self.call("Animation.enable")

@@ -9,7 +9,17 @@ import ./work { Work }
 // How many times the ledger has been changed by something other than this tab.
 pub var outside_changes = 0
 
-live slot = storage.slot("tweed-ledger", Ledger(), on.outside_change: @outside_changes += 1)
+// Some visitors have a ledger in `:local`. It's only read, and stands in until their next save.
+live local = storage.slot("tweed-ledger", Ledger())
+
+// Only this area outlasts a browser that's killed. What that took comes back as an outside change.
+live slot = storage.slot(
+  "tweed-ledger",
+  @local.value,
+  area: :unsent,
+  on.outside_change: @outside_changes += 1,
+)
+
 pub live ledger = @slot.value
 
 pub fn open(remnant: Remnant) -> Bench {

@@ -35,18 +35,33 @@ test "two tabs keep their own remnants, and neither loses the other's work" {
 }
 
 test "a ledger that can't be read, or an unknown remnant, starts the book afresh" {
-  tab = open_blank_tab()
-  tab.store(:local, "tweed-ledger", "moth-eaten")
+  tab = open_tab("/")
+  tab.store(each(TabStorageArea.local, :unsent), "tweed-ledger", "moth-eaten")
   tab.visit("/?remnant=silk")
   expect tab.has_text(css("h2"), "A Plain Darn") and figures(tab) == ["1", "2", "£75"]
+}
+
+test "a ledger in the local area is carried over, and left as it was" {
+  elsewhere = open_tab("/", browser: "other")
+  finish_the_darn(elsewhere)
+  text = elsewhere.stored(:unsent, "tweed-ledger")
+  tab = open_blank_tab()
+  tab.store(:local, "tweed-ledger", text)
+  tab.visit("/")
+  expect tab.count(css(".ticket")) == 1
+  tab.click("Start over")
+  tab.reload()
+  expect figures(tab)[0] == "1" and tab.stored(:local, "tweed-ledger") == text
+  tab.click("Remnants")
+  expect tab.texts(css(".shelf .tag")) == ["£75"]
 }
 
 test "only looking at a remnant saves nothing" {
   tab = open_tab("/?remnant=drawer")
   tab.click("Hint")
-  expect tab.stored(:local, "tweed-ledger") is none
+  expect tab.stored(:unsent, "tweed-ledger") is none
   swipe(tab, [(-7.0, 0.0), (-7.0, 1.0)])
-  expect tab.stored(:local, "tweed-ledger") is not none
+  expect tab.stored(:unsent, "tweed-ledger") is not none
 }
 
 test "a worse rug from another tab doesn't replace a better one, though its work is kept" {
@@ -57,7 +72,7 @@ test "a worse rug from another tab doesn't replace a better one, though its work
   finish_the_darn(first)
 
   // The second tab mustn't hear of the better rug, or it would take that up.
-  second.store(:local, "tweed-ledger", first.stored(:local, "tweed-ledger"), is_heard: false)
+  second.store(:unsent, "tweed-ledger", first.stored(:unsent, "tweed-ledger"), is_heard: false)
   second.click("Cut")
   swipe(second, [(0.0, 1.0), (5.0, 1.0)])
   swipe(second, [(-3.5, 2.5), (1.5, 2.5)])
