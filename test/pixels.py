@@ -88,6 +88,11 @@ class Table:
     def mouse(self, event, x, y):
         self.tab.mouse(event, self.in_window(x, y))
 
+    def swipe(self, start, end):
+        self.mouse("mousePressed", *start)
+        self.mouse("mouseMoved", *end)
+        self.mouse("mouseReleased", *end)
+
 
 def is_near(a, b, within=12):
     return all(abs(one - other) <= within for one, other in zip(a, b))
@@ -210,6 +215,14 @@ def a_cut_is_seen_as_it_is_chalked_traced_and_made(tab):
     expect_lines(table, "the cut", MAT, cut, among)
 
 
+def the_cloth_lies_still_as_a_piece_comes_free(tab):
+    table = Table(tab, dict.fromkeys("abc", Placement(0, -9, 0)))
+    table.swipe((-9, 2), (-2, 2))
+    tab.show_moment(0)
+    wrong = count_wrong_threads(table, margin=2)
+    expect(wrong == 0, f"{wrong} crossings have jumped")
+
+
 CHECKS = [
     a_piece_shows_its_own_threads_face_up_at_each_turn,
     a_finished_rug_is_the_players_cloth_with_no_seam_in_sight,
@@ -217,6 +230,7 @@ CHECKS = [
     the_seams_fade_once_the_last_piece_is_let_go,
     the_frame_is_chalked_on_the_mat,
     a_cut_is_seen_as_it_is_chalked_traced_and_made,
+    the_cloth_lies_still_as_a_piece_comes_free,
 ]
 
 
