@@ -5,6 +5,7 @@ The cloth is compared, thread by thread, with a plain model that shares no code 
 """
 import json
 import os
+import random
 import sys
 from collections import namedtuple
 
@@ -39,6 +40,7 @@ class Placement(namedtuple("Placement", "quarters x y")):
         return Placement((self.quarters + 1) % 4, SIDE - 1 - self.y, self.x).turned_in_frame(quarters - 1)
 
 
+EACH_WAY_ROUND = [Placement(0, -9, 0), Placement(1, -3, 0), Placement(2, -3, 6), Placement(3, -9, 6)]
 SOLVED = {"a": Placement(0, -3, 2), "b": Placement(0, 0, -1), "c": Placement(0, 0, 2)}
 
 
@@ -141,7 +143,7 @@ def expect(is_true, complaint):
 
 def a_piece_shows_its_own_threads_face_up_at_each_turn(tab):
     for size in [WIDE, TALL]:
-        for laid in [Placement(0, -9, 0), Placement(1, -3, 0), Placement(2, -3, 6), Placement(3, -9, 6)]:
+        for laid in EACH_WAY_ROUND:
             wrong = count_wrong_threads(Table(tab, dict.fromkeys("abc", laid), size), margin=2)
             expect(wrong == 0, f"{wrong} crossings are wrong for {laid}, in a window of {size}")
 
@@ -223,6 +225,31 @@ def the_cloth_lies_still_as_a_piece_comes_free(tab):
     expect(wrong == 0, f"{wrong} crossings have jumped")
 
 
+def no_cut_mend_undo_or_redo_is_seen_to_move_the_cloth(tab):
+    def expect_still(what, is_whole):
+        boxes = "() => [...document.querySelectorAll('.cloth')].map(it => it.getBoundingClientRect().toJSON())"
+        tab.show_moment(0)
+        at_once = tab.run(boxes)
+        table.settle()
+        expect((len(at_once) == 1) == is_whole, f"{what} along {line} did nothing to {laid}")
+        expect(at_once == tab.run(boxes), f"{what} along {line} jogged {laid}")
+
+    chance = random.Random(1)
+    for laid in EACH_WAY_ROUND:
+        x, y = chance.randint(-8, -4), chance.randint(1, 6)
+        for line in [((x, 0), (x, 7)), ((-9, y), (-2, y))]:
+            table = Table(tab, dict.fromkeys("abc", laid))
+            table.swipe(*line)
+            expect_still("a cut", is_whole=False)
+            tab.click(".actions button:nth-child(2)")
+            expect_still("an undo", is_whole=True)
+            tab.click(".actions button:nth-child(3)")
+            expect_still("a redo", is_whole=False)
+            tab.click(".tools button:last-child")
+            table.swipe(*line)
+            expect_still("a mend", is_whole=True)
+
+
 CHECKS = [
     a_piece_shows_its_own_threads_face_up_at_each_turn,
     a_finished_rug_is_the_players_cloth_with_no_seam_in_sight,
@@ -231,6 +258,7 @@ CHECKS = [
     the_frame_is_chalked_on_the_mat,
     a_cut_is_seen_as_it_is_chalked_traced_and_made,
     the_cloth_lies_still_as_a_piece_comes_free,
+    no_cut_mend_undo_or_redo_is_seen_to_move_the_cloth,
 ]
 
 
