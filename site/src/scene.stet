@@ -18,7 +18,9 @@ pub view Scene(bench: Bench, cloth: Cloth, found: Inspection, is_sewn: Bool, sho
 
   <g class.sewn={is_sewn} class.seamless={is_sewn and not shows_seams}>
     <Backdrop puzzle={bench.puzzle} mat={bench.mat}/>
-    for cells in @pieces key cells[0] {
+
+    // A piece that's cut or mended is drawn afresh, or it would slide to its new middle.
+    for cells in @pieces key cells {
       <Piece
         cells={cells}
         work={bench.work}
