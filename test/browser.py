@@ -113,6 +113,15 @@ class Tab:
         for event in ["mousePressed", "mouseReleased"]:
             self.mouse(event, (box["x"] + box["width"] / 2, box["y"] + box["height"] / 2))
 
+    def press_tab(self):
+        for event in ["rawKeyDown", "keyUp"]:
+            self.call("Input.dispatchKeyEvent", type=event, key="Tab", windowsVirtualKeyCode=9)
+
+    def picture(self, box, margin):
+        clip = {"x": box["x"] - margin, "y": box["y"] - margin, "scale": 1 / PIXEL_RATIO,
+                "width": box["width"] + 2 * margin, "height": box["height"] + 2 * margin}
+        return self.call("Page.captureScreenshot", clip=clip, optimizeForSpeed=True)["data"]
+
     def colors(self, points):
         """The red, green and blue at each of these points of the window."""
         png = self.call("Page.captureScreenshot", optimizeForSpeed=True)["data"]

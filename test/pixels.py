@@ -250,6 +250,20 @@ def no_cut_mend_undo_or_redo_is_seen_to_move_the_cloth(tab):
             expect_still("a mend", is_whole=True)
 
 
+def whatever_the_tab_key_reaches_shows_that_it_has_the_focus(tab):
+    table = Table(tab, dict.fromkeys("abc", Placement(0, -9, 0)))
+    focused = """() => [document.activeElement].filter(it => it != document.body)
+      .map(it => [it.id || it.textContent, it.getBoundingClientRect().toJSON()])"""
+    is_marked = {}
+    for _ in range(10):
+        before = [(name, box, tab.picture(box, margin=4)) for name, box in tab.run(focused)]
+        tab.press_tab()
+        table.settle()
+        for name, box, picture in before:
+            is_marked[name] = tab.picture(box, margin=4) != picture
+    expect("table" in is_marked and all(is_marked.values()), f"which are marked: {is_marked}")
+
+
 CHECKS = [
     a_piece_shows_its_own_threads_face_up_at_each_turn,
     a_finished_rug_is_the_players_cloth_with_no_seam_in_sight,
@@ -259,6 +273,7 @@ CHECKS = [
     a_cut_is_seen_as_it_is_chalked_traced_and_made,
     the_cloth_lies_still_as_a_piece_comes_free,
     no_cut_mend_undo_or_redo_is_seen_to_move_the_cloth,
+    whatever_the_tab_key_reaches_shows_that_it_has_the_focus,
 ]
 
 
