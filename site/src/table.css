@@ -9,6 +9,8 @@
   -webkit-user-select: none;
 }
 
+#table:focus-visible { outline: 2px solid var(--gold); outline-offset: -4px; border-radius: inherit }
+
 :is(.tool-cut, .tool-mend):not(.locked) { cursor: crosshair }
 .tool-move:not(.locked, .busy) :global(.piece) { cursor: grab }
 .tool-move.busy { cursor: grabbing }
