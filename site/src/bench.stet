@@ -40,6 +40,11 @@ pub type Bench {
 pub fn Bench.new(take puzzle: Puzzle, take saved: Work? = none) -> Bench {
   proved require if saved is some(work) { work.has_the_cloth_of(puzzle.solution) }
   claim identical(result.puzzle, old puzzle)
+  claim if (old saved) is some(work) {
+    identical(result.work, work)
+  } else {
+    result.work.is_whole_at(result.mat.home)
+  }
 
   mat = Mat.for_puzzle(puzzle)
   work = saved else puzzle.uncut(mat.home)

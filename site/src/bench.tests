@@ -125,6 +125,22 @@ test "whatever the hand does, all of the cloth stays on the mat" (which: u8, ste
   expect bench.work == start
 }
 
+// Saved work that's off the mat isn't believed, so it would be lost at the next visit.
+test "every remnant stays on the mat when it's pushed into any corner, at any turn" {
+  for remnant in book.remnants {
+    var bench = Bench(remnant.puzzle())
+    bench.lift(0, 0)
+    for (x, y) in [(-99.0, -99.0), (99.0, -99.0), (99.0, 99.0), (-99.0, 99.0)] {
+      for _ in 0..4 {
+        bench.drag(Point { x, y })
+        expect bench.work.patches().all(patch => bench.mat.area.has(patch.square))
+        bench.turn()
+        expect bench.work.patches().all(patch => bench.mat.area.has(patch.square))
+      }
+    }
+  }
+}
+
 type Across = Int where 0 <= it <= 4
 
 // Each of these is a whole gesture, at a place where it's likely to do something.

@@ -123,6 +123,16 @@ pub fn Ledger.new() -> Ledger { Ledger {} }
 pub fn Ledger.work_on(self, id: Str, puzzle: Puzzle) -> Work? {
   claim if result is some(work) { work.has_the_cloth_of(puzzle.solution) }
 
+  // What was recorded comes back as it was.
+  claim every saved: Work {
+    if @drafts.get(id) is some(draft)
+        and draft.describes(saved)
+        and saved.has_the_cloth_of(puzzle.solution)
+        and Mat.for_puzzle(puzzle).holds_all(saved) {
+      result is some(work) and are_alike(work, saved)
+    }
+  }
+
   (try @drafts.get(id)).restore(puzzle)
 }
 
@@ -149,6 +159,10 @@ pub fn Ledger.record(edit self, id: Str, puzzle: Puzzle, work: Work) {
   claim if work.pieces() returns pieces {
     if is_rug_of(work, puzzle) { @has_rug_within(id, puzzle, pieces.size) }
   }
+
+  // Nobody is credited with a rug that they didn't make.
+  claim identical(@rugs.get(id), (old @rugs).get(id))
+    or (@rugs.get(id) is some(kept) and kept.describes(work))
 
   // The work is what the next visit will start from.
   claim @drafts.get(id) is some(saved) and saved.describes(work)

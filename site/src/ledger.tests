@@ -45,7 +45,8 @@ test "rubbing the cuts out of a saved rug doesn't make it one piece" {
 }
 
 test "made-up cuts never get as far as the table" (cuts: List<Edge>) {
-  work = Draft { ..Draft.of(darn().solution), cuts }.restore(darn()) else return
+  work = Draft { ..Draft.of(darn().solution), cuts }.restore(darn())
+    else panic("the work was thrown away")
   expect work.cuts.all(
     edge => edge.first.touches(edge.second)
       and work.lay.has(edge.first)

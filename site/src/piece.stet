@@ -6,7 +6,7 @@ import ./paths
 import ./work { Work }
 
 pub view Piece(cells: [Cell], work: Work, cloth: Cloth, is_chosen: Bool, chalked: [Edge]) {
-  live placement = work.lay.get(cells[0]) else Placement {}
+  live placement = work.lay[cells[0]]
   live border = paths.border(cells)
   live raw_edges = @border.filter(edge => not work.cuts.has(edge))
   live cut_edges = work.cuts.keys().filter(edge => cells.has(edge.first) or cells.has(edge.second))

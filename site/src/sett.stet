@@ -141,6 +141,7 @@ pub proof fn a_piece_shows_the_cloth(sett: Sett, placement: Placement, cell: Cel
 }
 
 proof fn runs_repeat(sett: Sett, run: Run, at: Int, index: Int) {
+  require Int.min_value() <= index <= Int.max_value()  // It's a cell's coordinate.
   require index == if run.is_backward { run.start - at } else { at - run.start }
   claim sett.stripe_along(run, at.floor_mod(sett.stripes.size))
     == if run.is_backward { sett.stripe(index).reversed() } else { sett.stripe(index) }
