@@ -8,7 +8,7 @@ import ./shelf { Shelf }
 import ./tweed
 import ./workroom { Workroom }
 
-// Nothing on the page saves but by way of `Ledger.record`, whose claims keep the best rugs.
+// Nothing on the page saves but by way of `saved.record`.
 claim never uses Storage.set except [saved.record]
 
 const config = site.Config { base: "./" }
