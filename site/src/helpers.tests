@@ -37,3 +37,11 @@ pub fn finish_the_darn(tab: BrowserTab) {
   frame_the_body(tab)
   swipe(tab, [(-3.5, 2.5), (1.5, 2.5)])
 }
+
+// Opens the shelf, reads its totals, and closes it again.
+pub fn takings(tab: BrowserTab) -> Text {
+  tab.click("Remnants")
+  totals = tab.texts(css("#takings")).join("")
+  tab.click("Close")
+  totals
+}

@@ -1,6 +1,7 @@
+import json
 import random
 import test_tabs { BrowserTab, TabStorageArea, css, open_blank_tab, open_tab }
-import ./helpers { cut_the_corner, figures, finish_the_darn, frame_the_body, span, swipe }
+import ./helpers { cut_the_corner, figures, finish_the_darn, frame_the_body, span, swipe, takings }
 
 with test_tabs
 
@@ -39,6 +40,7 @@ test "a ledger that can't be read, or an unknown remnant, starts the book afresh
   tab.store(each(TabStorageArea.local, :unsent), "tweed-ledger", "moth-eaten")
   tab.visit("/?remnant=silk")
   expect tab.has_text(css("h2"), "A Plain Darn") and figures(tab) == ["1", "2", "£75"]
+  expect tab.is_visible(apology)
 }
 
 test "a ledger in the local area is carried over, and left as it was" {
@@ -168,4 +170,78 @@ test "work that couldn't be saved stays on the table when another remnant is" {
   first.set_storage_full(false)
   swipe(open_tab("/?remnant=drawer"), [(-7.0, 0.0), (-7.0, 4.0)])
   expect span(first, 0) == [0, 0, 5, 5]
+}
+
+const apology = "Some saved work couldn’t be read."
+const one_darn = "1 of 20 rugs made · £75 earned of £2,538"
+
+// Puts the number 7 where a draft's `lay` should be.
+fn spoil(tab: BrowserTab, section: Str, id: Str, is_heard: Bool = true) {
+  var save = json.parse(tab.stored(:unsent, "tweed-ledger") else "").tree()
+  expect save.put_at([section, id, "lay"], json.from_int(7))
+  tab.store(:unsent, "tweed-ledger", save.json(), is_heard: is_heard)
+}
+
+fn with_the_darn_made_and_the_drawer_cut() -> BrowserTab {
+  tab = open_tab("/")
+  finish_the_darn(tab)
+  tab.visit("/?remnant=drawer")
+  swipe(tab, [(-7.0, 0.0), (-7.0, 4.0)])
+  tab
+}
+
+test "damage to one remnant's work costs only that, and the rest outlasts the next save" {
+  tab = with_the_darn_made_and_the_drawer_cut()
+  spoil(tab, "drafts", "drawer")
+  tab.reload()
+  expect takings(tab) == one_darn
+  expect tab.is_visible(apology) and tab.has_text(css("h2"), "The Drawer")
+  expect figures(tab)[0] == "1"
+  tab.visit("/?remnant=darn")
+  expect tab.texts(css(".ticket .price")) == ["£75"]
+  tab.visit("/?remnant=about")
+  expect tab.is_visible(apology)
+  swipe(tab, [(-4.0, 0.0), (-4.0, 2.0)])
+  expect not tab.is_visible(apology)
+  tab.reload()
+  expect takings(tab) == one_darn and figures(tab)[0] == "2" and not tab.is_visible(apology)
+}
+
+test "damage to a remnant's work doesn't cost its rug" {
+  tab = open_tab("/")
+  finish_the_darn(tab)
+  spoil(tab, "drafts", "darn")
+  tab.reload()
+  expect takings(tab) == one_darn and figures(tab)[0] == "1" and tab.is_visible(apology)
+}
+
+test "damage to a remnant's rug doesn't cost its work" {
+  tab = open_tab("/")
+  finish_the_darn(tab)
+  spoil(tab, "rugs", "darn")
+  tab.reload()
+  expect tab.texts(css(".ticket .price")) == ["£75"] and tab.is_visible(apology)
+  expect takings(tab) == "0 of 20 rugs made · £0 earned of £2,538"
+}
+
+test "damage that's only found as a step is saved costs no more, and is told of too" {
+  tab = with_the_darn_made_and_the_drawer_cut()
+  spoil(tab, "drafts", "darn", is_heard: false)
+  tab.click("Undo")
+  expect takings(tab) == one_darn and tab.is_visible(apology)
+  tab.click("Redo")
+  expect not tab.is_visible(apology)
+}
+
+test "a first visit and a sound save need no apology" {
+  tab = open_tab("/")
+  expect not tab.is_visible(apology)
+  finish_the_darn(tab)
+  tab.reload()
+  expect not tab.is_visible(apology)
+
+  // This one was left behind when the ledger moved, and is no longer used.
+  tab.store(:local, "tweed-ledger", "moth-eaten")
+  tab.reload()
+  expect not tab.is_visible(apology)
 }
