@@ -114,11 +114,14 @@ pub type Ledger {
   pub readonly last_worked: Text = "",
   pub readonly drafts: Map<Text, Draft> = Map(),
   rugs: Map<Text, Draft> = Map(),
+  pub readonly is_damaged: Bool = false,  // Whether some of the save couldn't be read.
 }
 
-pub Ledger is Json
+pub Ledger is Json { skip is_damaged }
 
 pub fn Ledger.new() -> Ledger { Ledger {} }
+
+pub fn Ledger.read(text: Str) -> Ledger? { json.try_decode<Ledger>(text) }
 
 pub fn Ledger.work_on(self, id: Str, puzzle: Puzzle) -> Work? {
   claim if result is some(work) { work.has_the_cloth_of(puzzle.solution) }

@@ -53,3 +53,86 @@ test "made-up cuts never get as far as the table" (cuts: List<Edge>) {
       and work.lay.has(edge.second)
   )
 }
+
+// The first three remnants have each been made into a rug, and then started over.
+fn three_rugs() -> Ledger {
+  var ledger = Ledger()
+  for remnant in book.remnants[..3] {
+    puzzle = remnant.puzzle()
+    ledger.record(remnant.id, puzzle, puzzle.solution)
+    ledger.record(remnant.id, puzzle, puzzle.uncut(Mat.for_puzzle(puzzle).home))
+  }
+
+  ledger
+}
+
+// The three drafts and then the three rugs, as the game would open them.
+fn opened(ledger: Ledger) -> List<Work?> {
+  remnants = book.remnants[..3]
+  remnants.map(remnant => ledger.work_on(remnant.id, remnant.puzzle()))
+    + remnants.map(remnant => ledger.best_rug(remnant.id, remnant.puzzle()))
+}
+
+type Which = Int where 0 <= it <= 5
+
+table Scrap | text: Str {
+  nothing   | ""
+  open      | "\{"
+  close     | "}"
+  bracket   | "]"
+  quote     | "\""
+  backslash | "\\"
+  digit     | "7"
+  accent    | "é"
+}
+
+type Damage =
+  | replace(json.Sample)
+  | overwrite(at: u16, size: u8, scrap: Scrap)
+  | lose_the_start(u16, Scrap)
+  | lose_the_end(u16, Scrap)
+
+fn Damage.done_to(self, entry: Str) -> Text {
+  match self {
+    :replace(sample) => sample.tree().json()
+    :overwrite(at, size, scrap) => {
+      start = Int(at) % entry.size
+      "{entry[..start]}{scrap.text}{entry[min(start + size, entry.size)..]}"
+    }
+    :lose_the_start(size, scrap) => "{scrap.text}{entry[Int(size) % entry.size..]}"
+    :lose_the_end(size, scrap) => "{entry[..entry.size - Int(size) % entry.size]}{scrap.text}"
+  }
+}
+
+fn expect_to_cost_only_itself(which: Which, damage: fn(Str) -> Text) {
+  sound = three_rugs()
+  entry = json.encode((sound.drafts.values() + sound.rugs.values())[which])
+  ledger = Ledger.read(json.encode(sound).replace(entry, damage(entry)))
+    else panic("the whole save was thrown away")
+  found = opened(ledger)
+  for at, work in opened(sound) { expect at == which or found[at] == work }
+  expect found[which] is not none or ledger.is_damaged
+  expect ledger.last_worked == "about"
+
+  // What's left is saved again as a sound ledger.
+  again = Ledger.read(json.encode(ledger)) else panic("the next save can't be read")
+  expect opened(again) == found and not again.is_damaged
+}
+
+test "whatever befalls one entry, the others open, and a loss is noticed" (
+  which: Which,
+  damage: Damage,
+) {
+  expect_to_cost_only_itself(which, entry => damage.done_to(entry))
+}
+
+test "a draft that's well formed, but isn't the remnant's own, is a loss too" {
+  expect_to_cost_only_itself(
+    each(0..6),
+    _ => json.encode(Draft.of(book.remnants[3].puzzle().solution)),
+  )
+}
+
+test "a rug that wouldn't pass inspection is a loss too" {
+  expect_to_cost_only_itself(3, _ => json.encode(Draft.of(darn().uncut(Placement {}))))
+}

@@ -10,12 +10,13 @@ import ./work { Work }
 pub var outside_changes = 0
 
 // Some visitors have a ledger in `:local`. It's only read, and stands in until their next save.
-live local = storage.slot("tweed-ledger", Ledger())
+live local = storage.slot("tweed-ledger", Ledger(), from_text: Ledger.read)
 
 // Only this area outlasts a browser that's killed. What that took comes back as an outside change.
 live slot = storage.slot(
   "tweed-ledger",
   @local.value,
+  from_text: Ledger.read,
   area: :unsent,
   on.outside_change: @outside_changes += 1,
 )
