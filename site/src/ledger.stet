@@ -3,8 +3,10 @@ import json { Json }
 import ./alike {
   are_alike, has_no_more_pieces, has_the_same_joins, is_cut_as_listed, rugs_are_alike,
 }
+import ./book
 import ./grid { Cell, Edge, Placement }
 import ./mat { Mat }
+import ./outline { Outline }
 import ./puzzle { Puzzle }
 import ./rug
 import ./work { Work }
@@ -114,14 +116,83 @@ pub type Ledger {
   pub readonly last_worked: Text = "",
   pub readonly drafts: Map<Text, Draft> = Map(),
   rugs: Map<Text, Draft> = Map(),
-  pub readonly is_damaged: Bool = false,  // Whether some of the save couldn't be read.
+  pub readonly is_damaged: Bool = false,  // Some of the save couldn't be read, and is left out.
 }
 
 pub Ledger is Json { skip is_damaged }
 
 pub fn Ledger.new() -> Ledger { Ledger {} }
 
-pub fn Ledger.read(text: Str) -> Ledger? { json.try_decode<Ledger>(text) }
+// Reads all of a save that's sound, and leaves out the rest. It's none if nothing is left.
+pub fn Ledger.read(text: Str) -> Ledger? {
+  var ledger = json.decode_saved<Ledger>(text) catch _ { Ledger.salvage(Outline.of(text)) }
+  for remnant in book.remnants {
+    if ledger.drafts.has(remnant.id) or ledger.rugs.has(remnant.id) {
+      ledger.weed(remnant.id, remnant.puzzle())
+    }
+  }
+
+  if ledger.is_damaged and ledger.drafts.is_empty() and ledger.rugs.is_empty() { return none }
+  ledger
+}
+
+fn Ledger.salvage(outline: Outline) -> Ledger {
+  claim are_read_from(result.drafts, outline.drafts) and are_read_from(result.rugs, outline.rugs)
+
+  Ledger {
+    last_worked: outline.last_worked,
+    drafts: read_each(outline.drafts),
+    rugs: read_each(outline.rugs),
+    is_damaged: true,
+  }
+}
+
+// What's read of each entry depends on its own text, and on no other's.
+spec fn are_read_from(drafts: Map<Text, Draft>, entries: Map<Text, Text>) -> Bool {
+  every id: Text {
+    if entries.get(id) is some(text) {
+      identical(drafts.get(id), json.try_decode<Draft>(text))
+    } else {
+      not drafts.has(id)
+    }
+  }
+}
+
+fn read_each(entries: Map<Text, Text>) -> Map<Text, Draft> {
+  claim are_read_from(result, entries)
+
+  var drafts = Map<Text, Draft>()
+  for id, text in entries {
+    if json.try_decode<Draft>(text) is some(draft) { drafts[id] = draft }
+  }
+
+  drafts
+}
+
+// Drops this remnant's work if it wouldn't open, and its rug if that wouldn't pass inspection.
+fn Ledger.weed(edit self, id: Str, puzzle: Puzzle) {
+  claim identical(@work_on(id, puzzle), (old self).work_on(id, puzzle))
+  claim identical(@best_rug(id, puzzle), (old self).best_rug(id, puzzle))
+  claim @has_the_others_of(old self, id)
+
+  // Nothing is dropped in silence.
+  claim @is_damaged
+    == (old @is_damaged
+      or @drafts.has(id) != (old @drafts).has(id)
+      or @rugs.has(id) != (old @rugs).has(id))
+
+  if @work_on(id, puzzle) is none and @drafts.swap_remove(id) is not none { @is_damaged = true }
+  if @best_rug(id, puzzle) is none and @rugs.swap_remove(id) is not none { @is_damaged = true }
+}
+
+// Whether the two have just the same work and rug for every remnant but this one.
+spec fn Ledger.has_the_others_of(self, before: Ledger, id: Str) -> Bool {
+  every other: Text {
+    other == id
+      or (identical(@rugs.get(other), before.rugs.get(other))
+        and identical(@drafts.get(other), before.drafts.get(other)))
+  }
+}
 
 pub fn Ledger.work_on(self, id: Str, puzzle: Puzzle) -> Work? {
   claim if result is some(work) { work.has_the_cloth_of(puzzle.solution) }
@@ -171,14 +242,11 @@ pub fn Ledger.record(edit self, id: Str, puzzle: Puzzle, work: Work) {
   claim @drafts.get(id) is some(saved) and saved.describes(work)
 
   // What's saved of the other remnants is left alone.
-  claim every other: Text {
-    other == id
-      or (identical(@rugs.get(other), (old @rugs).get(other))
-        and identical(@drafts.get(other), (old @drafts).get(other)))
-  }
+  claim @has_the_others_of(old self, id)
 
   draft = Draft.of(work)
   @last_worked = id
+  @is_damaged = false
   @drafts[id] = draft
   finished = draft.restore_rug(puzzle) else return
   proof if are_alike(finished, work) { has_no_more_pieces(finished, work) }

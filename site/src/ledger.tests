@@ -136,3 +136,28 @@ test "a draft that's well formed, but isn't the remnant's own, is a loss too" {
 test "a rug that wouldn't pass inspection is a loss too" {
   expect_to_cost_only_itself(3, _ => json.encode(Draft.of(darn().uncut(Placement {}))))
 }
+
+test "a save that's cut short keeps the entries before the break" {
+  text = json.encode(three_rugs())
+  ledger = Ledger.read(text[..text.size - 10]) else panic("the whole save was thrown away")
+  expect opened(ledger) == opened(three_rugs())[..5] + [none] and ledger.is_damaged
+}
+
+test "damage between the entries costs none of them" {
+  (sound, damaged) = each((`"last_worked":"about"`, `"last_worked":7`), (`},"rugs":{`, ` "rugs" `))
+  ledger = Ledger.read(json.encode(three_rugs()).replace(sound, damaged))
+    else panic("the whole save was thrown away")
+  expect opened(ledger) == opened(three_rugs()) and ledger.is_damaged
+}
+
+test "a damaged entry can't pass for another" {
+  expect_to_cost_only_itself(each(0..6), _ => `{"rugs":{"about":{"lay":[],"cuts":[]}}}`)
+}
+
+test "a sound save is read as it was, even with work on a remnant that isn't in this book" {
+  var ledger = three_rugs()
+  ledger.record("silk", darn(), darn().solution)
+  expect Ledger.read(json.encode(ledger)) == ledger
+}
+
+expect Ledger.read(each("moth-eaten", "", "null", "[]", `{"drafts":7}`, `{"rubs":{}}`)) is none

@@ -23,6 +23,15 @@ live slot = storage.slot(
 
 pub live ledger = @slot.value
 
+// A save reads the ledger again, so it may be the first to meet the damage that it clears away.
+var has_saved_over_damage = false
+
+// Whether the player should be told that some saved work couldn't be read.
+pub live is_damaged = @ledger.is_damaged
+  or @slot.is_unreadable
+  or (@slot.found is none and @local.is_unreadable)
+  or @has_saved_over_damage
+
 pub fn open(remnant: Remnant) -> Bench {
   puzzle = remnant.puzzle()
   var bench = Bench(puzzle, saved: @ledger.work_on(remnant.id, puzzle))
@@ -38,5 +47,12 @@ pub fn catch_up(id: Str, edit bench: Bench) {
 }
 
 pub fn record(id: Str, puzzle: Puzzle, work: Work) {
-  @slot.change(it => it.record(id, puzzle, work))
+  was_known = @ledger.is_damaged
+  was_damaged = @slot.change(it => {
+    found = it.is_damaged
+    it.record(id, puzzle, work)
+    found
+  })
+
+  @has_saved_over_damage = was_damaged and not was_known
 }

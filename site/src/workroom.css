@@ -1,7 +1,11 @@
-main { display: grid; grid-template: auto minmax(16rem, 1fr) auto auto / minmax(0, 1fr); gap: 0.75rem; min-height: 0 }
+main { display: flex; flex-direction: column; gap: 0.75rem }
+
+.apology { margin: 0; padding-block: 0.15rem; font-weight: 600 }
 
 .mat {
   position: relative;
+  flex: 1;
+  min-height: 16rem;
   overflow: hidden;
   border-radius: 0.9rem;
   background: radial-gradient(ellipse at 50% 35%, #263431, var(--mat) 75%);
@@ -24,5 +28,6 @@ main { display: grid; grid-template: auto minmax(16rem, 1fr) auto auto / minmax(
 }
 
 @media (height < 32rem) {
-  main { grid-template-rows: auto minmax(11rem, 1fr) auto auto; gap: 0.2rem }
+  main { gap: 0.2rem }
+  .mat { min-height: 11rem }
 }
