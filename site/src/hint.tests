@@ -2,7 +2,7 @@ import test_tabs { BrowserTab, css, open_tab }
 import ./bench { Bench }
 import ./book
 import ./grid { Cell }
-import ./helpers { swipe }
+import ./helpers { figures, span, swipe }
 import ./point { Point }
 
 fn chalked(tab: BrowserTab, within: Str) -> Text {
@@ -27,6 +27,32 @@ test "each hint chalks more, and a cut that's made loses its chalk" with test_ta
   expect tab.count(css(".chalk")) == 0
   tab.click("Hint")
   expect tab.is_visible("You’ve made every cut that was chalked.")
+}
+
+fn with_the_lairds_cutting_chalked() -> BrowserTab {
+  tab = open_tab("/?remnant=laird")
+  tab.click("Hint")
+  tab.click("Next hint")
+  tab
+}
+
+fn tool(tab: BrowserTab) -> List<Text> { tab.texts(css(".tools [aria-pressed=true]")) }
+
+test "the shears stay in hand until the last of the chalk is cut" with test_tabs {
+  tab = with_the_lairds_cutting_chalked()
+  swipe(tab, [(-7.0, 1.0), (-7.0, 2.0)])
+  swipe(tab, [(-8.0, 4.0), (-8.0, 5.0), (-11.0, 5.0)])
+  expect figures(tab)[0] == "2" and tool(tab) == ["Cut"]
+  swipe(tab, [(-7.0, 4.0), (-7.0, 5.0), (-4.0, 5.0), (-4.0, 3.0), (-3.0, 3.0)])
+  expect figures(tab)[0] == "3" and tool(tab) == ["Move"]
+  expect [0, 1, 2].map(piece => span(tab, piece, side: 8))
+    == [[-11, 3, 8, 5], [-7, 0, 5, 5], [-12, 0, 5, 5]]
+}
+
+test "a piece that's cut off away from the chalk is ready to be moved" with test_tabs {
+  tab = with_the_lairds_cutting_chalked()
+  swipe(tab, [(-11.0, 7.0), (-3.0, 7.0)])
+  expect figures(tab)[0] == "2" and tool(tab) == ["Move"]
 }
 
 fn drag_between(edit bench: Bench, from: Point, to: Point) {
