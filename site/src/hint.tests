@@ -1,7 +1,8 @@
+import random
 import test_tabs { BrowserTab, css, open_tab }
 import ./bench { Bench }
 import ./book
-import ./grid { Cell }
+import ./grid { Cell, Edge }
 import ./helpers { figures, span, swipe }
 import ./point { Point }
 
@@ -74,22 +75,53 @@ fn lay_as_solved(edit bench: Bench, piece: [Cell]) {
   bench.release()
 }
 
-test "a hand that follows the chalk makes every rug in its target number of pieces" {
+// The cloth has to be lying upright.
+fn snip(edit bench: Bench, cut: Edge) {
+  start = bench.work.square_of(cut.second)
+  end = if cut.is_level() { start.right() } else { start.below() }
+  drag_between(edit bench, Point.at(start), Point.at(end))
+}
+
+test "a hand that follows the chalk, in any order, makes every rug in its target number of pieces" {
+  var rng = random.new(each(1, 2, 3))
   for remnant in book.remnants {
     var bench = Bench(remnant.puzzle())
-    for cut in Hint.all_cuts.cuts(bench.puzzle) {
-      start = bench.work.square_of(cut.second)
-      bench.choose_tool(:cut)
-      drag_between(
-        edit bench,
-        Point.at(start),
-        Point.at(if cut.is_level() { start.right() } else { start.below() }),
-      )
+    bench.hint = :all_cuts
+    var cuts = bench.chalked_cuts()
+    rng.shuffle(edit cuts)
+    for cut in cuts {
+      expect bench.tool == :cut
+      snip(edit bench, cut)
     }
 
-    bench.choose_tool(:move)
+    expect bench.tool == :move
     for piece in bench.work.pieces() { lay_as_solved(edit bench, piece) }
     expect bench.puzzle.inspect(bench.work).is_perfect()
     expect bench.work.pieces().size == bench.puzzle.target
+  }
+}
+
+// Each stroke starts on a line of the solution, and may run on past it, over cloth, cuts or holes.
+test "a freed piece brings the hand, unless only chalk was cut and more is left" (
+  which: u8,
+  hint: Hint,
+  strokes: List<(u8, u8)>,
+) {
+  var bench = Bench(book.remnants[Int(which) % book.remnants.size].puzzle())
+  bench.hint = hint
+  (lines, chalk) = (bench.puzzle.solution.cuts.keys(), hint.cuts(bench.puzzle))
+  for (place, extra) in strokes {
+    before = copy bench.work
+    line = lines[Int(place) % lines.size]
+    start = before.square_of(line.second)
+    length = 1 + Int(extra) % 4
+    way = if line.is_level() { Cell { x: length, y: 0 } } else { Cell { x: 0, y: length } }
+    bench.choose_tool(:cut)
+    drag_between(edit bench, Point.at(start), Point.at(start.plus(way)))
+
+    has_freed = bench.work.pieces().size > before.pieces().size
+    has_strayed = bench.work.cuts.any(cut => not before.cuts.has(cut) and not chalk.has(cut))
+    is_done = chalk.all(cut => bench.work.cuts.has(cut))
+    expect (bench.tool == :move) == (has_freed and (has_strayed or is_done))
   }
 }
