@@ -157,13 +157,21 @@ fn Bench.finish_stroke(edit self, stroke: Stroke) {
     if @tool == :cut { @work.cut(line) } else { @work.mend(line) }
   }
 
-  // Whoever has just freed a piece wants to move it next.
-  if @tool == :cut and smallest_new_piece(before, @work) is some(piece) {
+  // Whoever has just freed a piece wants to move it next, unless they're still following the chalk.
+  if @tool == :cut
+      and not @is_following_chalk(before)
+      and smallest_new_piece(before, @work) is some(piece) {
     @tool = :move
     @chosen = piece[piece.size / 2]
   }
 
   @remember(before)
+}
+
+// Whether all that's been cut since `before` was chalked, and there's more chalk to cut.
+fn Bench.is_following_chalk(self, before: Work) -> Bool {
+  chalk = @hint.cuts(@puzzle)
+  @work.cuts.all(cut => before.cuts.has(cut) or chalk.has(cut)) and not @chalked_cuts().is_empty()
 }
 
 fn smallest_new_piece(before: Work, after: Work) -> List<Cell>? {
