@@ -2,6 +2,7 @@
 """Checks, in screenshots of the built site, that each stitch stands out from the cloth round it."""
 import json
 import os
+import re
 import sys
 
 sys.dont_write_bytecode = True
@@ -77,9 +78,28 @@ def the_darns_patch_is_outlined_on_all_four_sides(tab):
     return expect_to_stand_out("the darn's patch", bare, colors_beside(tab, seams))
 
 
+def every_cloth_shows_its_stitches(tab):
+    """One remnant of each cloth on the shelf is laid over the frame, and cut into single cells."""
+    tab.open("", {}, ready=".piece", size=WINDOW)
+    tab.click(".masthead button")
+    tab.wait_for(".shelf a")
+    swatches = tab.run("""() => [...document.querySelectorAll('.shelf a path')].map(path =>
+      [path.getAttribute('fill'), path.closest('a').search.split('=')[1], path.getAttribute('d')])""")
+    complaints = []
+    for remnant, path in {cloth: (remnant, path) for cloth, remnant, path in swatches}.values():
+        shifts = {(int(x), int(y)): (0, 0) for x, y in re.findall(r"M(\d+) (\d+)", path)}
+        open_work(tab, remnant, shifts)
+        side = frame_side(tab)
+        seams = neighbors({cell for cell in shifts if max(cell) < side})
+        bare = colors_beside(tab, seams)
+        open_work(tab, remnant, shifts, cuts=seams)
+        complaints += expect_to_stand_out(remnant, bare, colors_beside(tab, seams))
+    return complaints
+
+
 def main():
     with new_profile() as profile, open_browser(serve(os.environ["SITE"]), profile) as tab:
-        complaints = the_darns_patch_is_outlined_on_all_four_sides(tab)
+        complaints = the_darns_patch_is_outlined_on_all_four_sides(tab) + every_cloth_shows_its_stitches(tab)
     for complaint in complaints:
         print(f"FAILED: {complaint}")
     return 1 if complaints else 0
