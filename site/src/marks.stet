@@ -6,6 +6,7 @@ import ./sett { Match }
 
 pub view Marks(found: Inspection, side: Int) {
   live seams = found.open_seams(side)
+  live sewn = paths.lines(judged(@seams, :perfect))
   live broken_checks = paths.zigzags(judged(@seams, :colors_break))
   live broken_weave = paths.lines(judged(@seams, :weave_breaks))
 
@@ -15,7 +16,9 @@ pub view Marks(found: Inspection, side: Int) {
       <path class="hatch" d="M0 0l.25 .25M.25 0l-.25 .25"/>
     </pattern>
     <path class="overlap" d={paths.squares(found.doubled)} fill="url(#hatching)"/>
-    <path class="stitches" d={paths.lines(judged(@seams, :perfect))}/>
+    <path class="seam-line" d={@sewn}/>
+    <path class="stitch-edges" d={@sewn}/>
+    <path class="stitches" d={@sewn}/>
     <path class="halo" d={@broken_checks + @broken_weave}/>
     <path class="broken-checks" d={@broken_checks}/>
     <path class="broken-weave" d={@broken_weave}/>

@@ -20,7 +20,7 @@
 /* Once the rug is sewn, the stitches show for a moment, and then fade with the chalk and the moth. */
 .finish { opacity: 0; transition: opacity 400ms }
 .seamless .finish { opacity: 1; animation: fade-in 1500ms 500ms ease-in-out backwards }
-.sewn :is(.frame, .frame-line, .ghost, .moth), .seamless :global(:is(.fray, .cuts, .stitches)) { opacity: 0; transition: opacity 1000ms 900ms }
+.sewn :is(.frame, .frame-line, .ghost, .moth), .seamless :global(:is(.fray, .cuts, .seam-line, .stitch-edges, .stitches)) { opacity: 0; transition: opacity 1000ms 900ms }
 
 @keyframes fade-in {
   from { opacity: 0 }
