@@ -27,6 +27,7 @@ pub type Bench {
   pub readonly tool: Tool = :cut,
   pub readonly chosen: Cell? = none,  // The cell that the chosen piece turns about.
   pub readonly history: undo.History<Work> = undo.History<Work>.new(),
+  pub readonly is_unpicked: Bool = false,  // The cloth makes a rug, but is being left unsewn.
   pub hint: Hint = :unasked,
   gesture: Gesture = :idle,
 }
@@ -153,6 +154,7 @@ pub fn Bench.cancel(edit self) {
 
 fn Bench.finish_stroke(edit self, stroke: Stroke) {
   before = copy @work
+  is_left_unpicked = @is_unpicked and @tool == :cut
   for line in stroke.lines() {
     if @tool == :cut { @work.cut(line) } else { @work.mend(line) }
   }
@@ -166,6 +168,9 @@ fn Bench.finish_stroke(edit self, stroke: Stroke) {
   }
 
   @remember(before)
+
+  // A cut is the one step that doesn't sew a rug up again, so that its new piece can be moved.
+  if is_left_unpicked { @is_unpicked = true }
 }
 
 // Whether all that's been cut since `before` was chalked, and there's more chalk to cut.
@@ -196,7 +201,9 @@ fn Bench.turn_about(edit self, cell: Cell) {
 fn Bench.remember(edit self, before: Work) {
   proved require before.has_the_cloth_of(@puzzle.solution)
 
-  if before != @work { @history.record(before) }
+  if before == @work { return }
+  @history.record(before)
+  @is_unpicked = false
 }
 
 // Gives up the gesture if there is one, and otherwise takes back a step.
@@ -225,6 +232,7 @@ pub fn Bench.redo(edit self) {
 // No claim can speak of the steps that extra/undo keeps, so each is checked as it comes back.
 fn Bench.go_to(edit self, take step: Work) {
   if not step.fits(@puzzle.solution) { panic("the history has a step from another remnant") }
+  if step != @work { @is_unpicked = false }
   @work = step
 }
 
@@ -244,4 +252,21 @@ pub fn Bench.start_over(edit self) {
   @choose_tool(:cut)
   @chosen = none
   @remember(replace(edit @work, @puzzle.uncut(@mat.home)))
+}
+
+// Opens a finished rug to the tools again.
+pub fn Bench.unpick(edit self) {
+  claim @is_unpicked and @tool == :mend
+  claim identical(@work, old @settled_work()) and identical(@history, old @history)
+
+  @choose_tool(:mend)
+  @is_unpicked = true
+}
+
+pub fn Bench.sew_up(edit self) {
+  claim not @is_unpicked
+  claim identical(@work, old @settled_work()) and identical(@history, old @history)
+
+  @cancel()
+  @is_unpicked = false
 }

@@ -201,3 +201,59 @@ test "undo and redo walk along a plain list of how the cloth has lain" (acts: Li
     expect bench.history.can_redo() == (at < versions.size - 1)
   }
 }
+
+type Rework =
+  | unpick
+  | sew_up
+  | slice(Tool, Across)
+  | slide(Across)
+  | spin
+  | start_over
+  | undo
+  | redo
+
+test "an unpicked rug stays so until it's sewn up, or changed by anything but a cut" (
+  acts: List<Rework>,
+) {
+  puzzle = book.remnants[0].puzzle()
+  var bench = Bench(puzzle, saved: puzzle.solution), is_unpicked = true
+  bench.unpick()
+  for act in acts {
+    before = copy bench.work
+    match act {
+      :unpick => {
+        if not puzzle.inspect(before).is_perfect() { continue }
+        bench.unpick()
+      }
+      :sew_up => bench.sew_up()
+      :slice(tool, y) => {
+        bench.choose_tool(tool)
+        bench.swipe((0.0, F64(y)), (5.0, F64(y)))
+      }
+      :slide(x) => {
+        bench.lift(0, x)
+        bench.drag(Point.middle_of(Cell { x: x % 2, y: 0 }))
+        bench.release()
+      }
+      :spin => {
+        bench.choose_tool(:move)
+        bench.press(Point { x: 2.5, y: 2.5 })
+        for _ in 0..4 { bench.turn() }
+        bench.release()
+      }
+      :start_over => bench.start_over()
+      :undo => bench.undo()
+      :redo => bench.redo()
+    }
+
+    is_unpicked = match act {
+      :unpick => true
+      :sew_up => false
+      :slice(:cut, _) => is_unpicked
+      else => is_unpicked and bench.work == before
+    }
+
+    expect bench.is_unpicked == is_unpicked
+    expect not is_unpicked or puzzle.inspect(bench.work).is_perfect()
+  }
+}
