@@ -197,6 +197,16 @@ def the_seams_fade_once_the_last_piece_is_let_go(tab):
     expect_lines(table, "stitches that were asked for", STITCHES, ROUND_A | ROUND_C)
 
 
+def an_unpicked_rug_shows_its_stitches_until_it_is_sewn_up(tab):
+    table = Table(tab, SOLVED)
+    tab.click(".ticket .seams button")
+    table.settle()
+    expect_lines(table, "stitches of the unpicked rug", STITCHES, ROUND_A | ROUND_C)
+    tab.click(".standing button")
+    table.settle()
+    expect(count_wrong_threads(table, margin=0) == 0, "the seams are still in sight")
+
+
 def the_frame_is_chalked_on_the_mat(tab):
     sides = level(0, 0, SIDE) | level(SIDE, 0, SIDE) | upright(0, 0, SIDE) | upright(SIDE, 0, SIDE)
     expect_lines(Table(tab, dict.fromkeys("abc", Placement(0, -9, 0))), "the frame", FRAME, sides, sides | LINES)
@@ -269,6 +279,7 @@ CHECKS = [
     a_finished_rug_is_the_players_cloth_with_no_seam_in_sight,
     each_seam_shows_its_own_mark,
     the_seams_fade_once_the_last_piece_is_let_go,
+    an_unpicked_rug_shows_its_stitches_until_it_is_sewn_up,
     the_frame_is_chalked_on_the_mat,
     a_cut_is_seen_as_it_is_chalked_traced_and_made,
     the_cloth_lies_still_as_a_piece_comes_free,

@@ -6,6 +6,10 @@ pub type Tone = plain | overlap | colors | weave | good
 pub data Advice { text: Text, tone: Tone = :plain }
 
 pub fn advise(bench: Bench, found: Inspection) -> Advice {
+  if found.is_perfect() and bench.is_unpicked {
+    return Advice { text: "The rug is unpicked. Mend, cut or move its pieces." }
+  }
+
   if found.is_perfect() {
     return Advice {
       text: "A perfect match. The checks run unbroken from edge to edge.",

@@ -31,7 +31,7 @@ pub view Help(on.close) {
     <p>
       "Fewer pieces fetch a better price, and every target comes from a real solution. You can cut a piece "
       "wherever it lies, so try laying the whole remnant over the square to see what hangs off. "
-      "Mending and hints cost nothing."
+      "Mending and hints cost nothing, and a finished rug can be unpicked."
     </p>
     <details>
       <summary>"Keyboard"</summary>

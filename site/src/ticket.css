@@ -22,6 +22,7 @@ h3 { margin: 0; font-size: 0.85rem; letter-spacing: 0.16em; text-transform: uppe
 p { margin: 0 }
 .price { font: 700 4rem/1 var(--font-heading) }
 .verdict { font: italic 1.1rem/1.3 var(--font-heading); text-wrap: balance }
+.seams { display: flex; align-items: center; gap: 0.75rem }
 footer { display: flex; gap: 0.5rem; margin-top: 0.4rem }
 
 @keyframes arrive {

@@ -8,6 +8,7 @@ pub view Ticket(
   pieces: Int,
   next: Remnant?,
   edit shows_seams: Bool,
+  on.unpick,
   on.again,
   on.browse,
 ) {
@@ -15,9 +16,12 @@ pub view Ticket(
     <h3>"Handwoven lap rug"</h3>
     <p class="price">"£{puzzle.price(pieces)}"</p>
     <p class="verdict">{verdict(puzzle, pieces)}</p>
-    <label>
-      <input type="checkbox" role="switch" checked={edit @shows_seams}/>"Show the seams"
-    </label>
+    <div class="seams">
+      <label>
+        <input type="checkbox" role="switch" checked={edit @shows_seams}/>"Show the seams"
+      </label>
+      <button on.click={on.unpick()}>"Unpick"</button>
+    </div>
     <footer>
       <button class.primary={pieces > puzzle.target} on.click={on.again()}>"Cut it again"</button>
       if next is some(remnant) {

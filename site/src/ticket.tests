@@ -1,6 +1,8 @@
-import test_tabs { css, open_tab, wait }
+import test_tabs { BrowserTab, css, open_tab, wait }
 import ./grid { Cell, Edge }
-import ./helpers { advice, cut_the_corner, figures, finish_the_darn, frame_the_body, span, swipe }
+import ./helpers {
+  advice, cut_the_corner, figures, finish_the_darn, frame_the_body, span, swipe, takings,
+}
 
 with test_tabs
 
@@ -30,7 +32,7 @@ test "a rug with an extra piece earns less, and can be cut again" {
   expect tab.count(css(".ticket")) == 0 and span(tab, 0) == [-9, 0, 7, 5]
 }
 
-test "a rug isn't sewn until the last piece is let go, and then can only be undone" {
+test "a rug isn't sewn until the last piece is let go, and then can't be moved" {
   tab = open_tab("/")
   cut_the_corner(tab)
   frame_the_body(tab)
@@ -61,6 +63,105 @@ test "the seams fade again on the next rug, though they were shown on the last" 
   tab.click("Cut it again")
   finish_the_darn(tab)
   expect tab.count(css(".seamless .rug")) == 1
+}
+
+const full_price = "1 of 20 rugs made · £75 earned of £2,538"
+
+fn price_tag(tab: BrowserTab) -> List<Text> { tab.texts(css(".ticket .price")) }
+
+// This goes along the foot of the rug's top row.
+fn swipe_across(tab: BrowserTab) { swipe(tab, [(0.0, 1.0), (5.0, 1.0)]) }
+
+fn with_the_darn_unpicked() -> BrowserTab {
+  tab = open_tab("/")
+  finish_the_darn(tab)
+  tab.click("Unpick")
+  tab
+}
+
+test "a needless cut can be unpicked and mended after a reload, for the full price" {
+  tab = open_tab("/")
+  cut_the_corner(tab)
+  frame_the_body(tab)
+  tab.click("Cut")
+  swipe_across(tab)
+  swipe(tab, [(-3.5, 2.5), (1.5, 2.5)])
+  tab.reload()
+  expect price_tag(tab) == ["£57"] and figures(tab)[0] == "3"
+  tab.click("Unpick")
+  swipe_across(tab)
+  expect tab.texts(css(".ticket p")) == ["£75", "Made in 2 pieces, right on target."]
+  expect takings(tab) == full_price
+}
+
+test "unpicking shows the stitches and gives back the tools, and moves nothing" {
+  tab = open_tab("/")
+  finish_the_darn(tab)
+  tab.reload()
+  frame = tab.bounding_box(css(".frame"))
+  expect not tab.is_visible("Sew it up")
+  tab.click("Unpick")
+  expect price_tag(tab).is_empty() and tab.count(css(".seamless")) == 0
+  expect advice(tab) == "The rug is unpicked. Mend, cut or move its pieces."
+  expect tab.attribute("Mend", "aria-pressed") == "true" and tab.is_enabled("Cut")
+  expect span(tab, 0) == [0, 0, 5, 5] and span(tab, 1) == [1, 2, 2, 2]
+  expect tab.bounding_box(css(".frame")) == frame and tab.is_disabled("Undo")
+  tab.click("Sew it up")
+  expect price_tag(tab) == ["£75"] and tab.count(css(".seamless .rug")) == 1
+  expect tab.is_disabled("Undo") and tab.is_disabled("Cut") and not tab.is_visible("Sew it up")
+}
+
+test "a cut leaves the rug unpicked, so its new piece can be carried off" {
+  tab = with_the_darn_unpicked()
+  tab.click("Cut")
+  swipe_across(tab)
+  expect figures(tab)[0] == "3" and price_tag(tab).is_empty() and takings(tab) == full_price
+  swipe(tab, [(2.5, 0.5), (-5.5, 0.5)])
+  expect span(tab, 1) == [-8, 0, 5, 1] and not tab.is_visible("Sew it up")
+  expect advice(tab) == "5 squares are still bare." and takings(tab) == full_price
+  swipe(tab, [(-5.5, 0.5), (2.5, 0.5)])
+  expect price_tag(tab) == ["£57"] and takings(tab) == full_price
+}
+
+test "a rug that's sewn up with an extra cut is priced lower, and the shelf keeps the better one" {
+  tab = with_the_darn_unpicked()
+  tab.click("Cut")
+  swipe_across(tab)
+  tab.click("Sew it up")
+  expect price_tag(tab) == ["£57"] and takings(tab) == full_price
+  tab.click("Unpick")
+  tab.reload()
+  expect price_tag(tab) == ["£57"] and takings(tab) == full_price
+}
+
+test "Undo and Redo sew an unpicked rug, and a stroke that changes nothing doesn't" {
+  tab = with_the_darn_unpicked()
+  swipe_across(tab)
+  expect price_tag(tab).is_empty()
+  tab.click("Cut")
+  swipe_across(tab)
+  tab.click("Undo")
+  expect price_tag(tab) == ["£75"]
+  tab.click("Unpick")
+  tab.click("Redo")
+  expect price_tag(tab) == ["£57"]
+}
+
+test "a rug is unpicked and sewn up by keyboard, and the table has the focus after each" {
+  tab = open_tab("/")
+  finish_the_darn(tab)
+  key = each("space", "enter")
+  for step in ["tab", "tab", key] { tab.press(step) }
+  expect price_tag(tab).is_empty() and tab.is_focused(css("#table"))
+  expect tab.count(css("#table.busy")) == 0
+  for step in ["tab", key] { tab.press(step) }
+  expect price_tag(tab) == ["£75"] and tab.is_focused(css("#table"))
+}
+
+test "work on another remnant, in another tab, leaves this rug unpicked" {
+  tab = with_the_darn_unpicked()
+  swipe(open_tab("/?remnant=drawer"), [(-7.0, 0.0), (-7.0, 4.0)])
+  expect tab.is_visible("Sew it up")
 }
 
 // No remnant in the book is known to be beatable, so this one's target is needlessly high.

@@ -12,6 +12,10 @@ main { display: flex; flex-direction: column; gap: 0.75rem }
   box-shadow: inset 0 0 0 1px rgb(255 255 255 / 0.08), 0 2px 10px rgb(40 25 10 / 0.25);
 }
 
+/* The button is taller than the advice, and mustn't take that room from the mat. */
+.standing { display: flex; align-items: center; justify-content: center; gap: 0.75rem }
+.standing button { flex: none; margin-block: -0.5rem }
+
 .advice { display: flex; align-items: center; justify-content: center; gap: 0.5rem; min-height: 1.5rem; margin: 0; text-align: center }
 .advice:not(.tone-plain) { font-weight: 600 }
 .advice:not(.tone-plain)::before { content: ""; flex: none; width: 0.8rem; height: 0.8rem; border: 2px solid var(--mat); border-radius: 50%; background: var(--broken-checks) }

@@ -19,7 +19,7 @@ pub view Workroom(remnant: Remnant, number: Int, next: Remnant?, on.browse, chil
 
   live pieces = @bench.work.pieces().size
   live found = @bench.puzzle.inspect(@bench.work)
-  live is_sewn = @found.is_perfect() and not @bench.is_carrying()
+  live is_sewn = @found.is_perfect() and not @bench.is_carrying() and not @bench.is_unpicked
   live advice = advise(@bench, @found)
 
   // Until there are enough pieces for a rug, the price is that of one that meets the target.
@@ -47,6 +47,17 @@ pub view Workroom(remnant: Remnant, number: Int, next: Remnant?, on.browse, chil
     restart on @is_sewn
 
     @shows_seams = false
+  }
+
+  // Each of these takes away the button that was pressed, so the table gets its focus.
+  fn unpick() {
+    @bench.unpick()
+    Window.focus("table")
+  }
+
+  fn sew_up() {
+    @bench.sew_up()
+    Window.focus("table")
   }
 
   <div
@@ -85,6 +96,7 @@ pub view Workroom(remnant: Remnant, number: Int, next: Remnant?, on.browse, chil
             pieces={@pieces}
             next={next}
             shows_seams={edit @shows_seams}
+            on.unpick={unpick()}
             on.again={@bench.start_over()}
             on.browse={on.browse()}
           />
@@ -92,7 +104,12 @@ pub view Workroom(remnant: Remnant, number: Int, next: Remnant?, on.browse, chil
           <p class="caption" aria-live="polite">{caption(@bench)}</p>
         }
       </div>
-      <p class="advice tone-{@advice.tone.name}" role="status">{@advice.text}</p>
+      <div class="standing">
+        <p class="advice tone-{@advice.tone.name}" role="status">{@advice.text}</p>
+        if @bench.is_unpicked and @found.is_perfect() {
+          <button class="primary small" on.click={sew_up()}>"Sew it up"</button>
+        }
+      </div>
       <Toolbar bench={edit @bench} is_sewn={@is_sewn}/>
     </main>
   </div>
