@@ -45,10 +45,10 @@ pub view Toolbar(edit bench: Bench, is_sewn: Bool) {
 
 view ToolButton(edit bench: Bench, tool: Tool, icon: icons.Drawing, label: Str) {
   <button aria-pressed={@bench.tool == tool} on.click={@bench.choose_tool(tool)}>
-    <Icon name={icon}/>{label}
+    <Icon name={icon}/><span>{label}</span>
   </button>
 }
 
 view Action(icon: icons.Drawing, label: Str, ...button) {
-  <button class="ghost" ...><Icon name={icon}/>{label}</button>
+  <button class="ghost" ...><Icon name={icon}/><span>{label}</span></button>
 }

@@ -1,0 +1,82 @@
+// Whatever the window's size, the price tag and the toolbar have to be whole.
+import json
+import test_tabs { BoundingBox, BrowserTab, css, open_blank_tab, wait }
+import ./book { Remnant }
+import ./ledger { Ledger }
+
+with test_tabs
+
+const small_windows: List<(Int, Int)> = [(500, 480), (667, 375), (320, 568)]
+
+fn open_save(text: Str) -> BrowserTab {
+  tab = open_blank_tab()
+  tab.store(:local, "tweed-ledger", text)
+  tab.visit("/")
+  wait(2s)
+  tab
+}
+
+fn finished(remnant: Remnant) -> Text {
+  var ledger = Ledger()
+  ledger.record(remnant.id, remnant.puzzle(), remnant.puzzle().solution)
+  json.encode(ledger)
+}
+
+fn is_inside(inner: BoundingBox, outer: BoundingBox) -> Bool {
+  inner.x >= outer.x
+    and inner.y >= outer.y
+    and inner.x + inner.width <= outer.x + outer.width
+    and inner.y + inner.height <= outer.y + outer.height
+}
+
+fn grown(box: BoundingBox, margin: F64) -> BoundingBox {
+  BoundingBox {
+    x: box.x - margin,
+    y: box.y - margin,
+    width: box.width + 2.0 * margin,
+    height: box.height + 2.0 * margin,
+  }
+}
+
+fn are_apart(boxes: [BoundingBox], gap: F64) -> Bool {
+  boxes.all(box => boxes.count(other => other.overlaps(grown(box, gap))) == 1)
+}
+
+// What's wrong with a finished rug's page in a window of this size.
+fn faults(tab: BrowserTab, size: (Int, Int)) -> List<Text> {
+  tab.resize(size.0, size.1)
+  wait(100ms)
+  window = BoundingBox { x: 0.0, y: 0.0, width: F64(size.0), height: F64(size.1) }
+  (mat, tag) = (tab.bounding_box(css(".mat")), tab.bounding_box(css(".ticket")))
+  parts = tab.bounding_boxes(css(".ticket :is(p, label, button, a)"))
+  labels = tab.bounding_boxes(css(".toolbar span"))
+  buttons = tab.bounding_boxes(css(".toolbar button"))
+  rules: List<(Text, Bool)> = [
+    ("the tag is clipped", is_inside(tag, mat) and is_inside(mat, window)),
+    (
+      "the tag covers the rug",
+      not tab.bounding_boxes(css(".finish > g")).any(it => it.overlaps(tag)),
+    ),
+    ("a part of the tag is cut off", parts.size == 6 and parts.all(part => is_inside(part, tag))),
+    (
+      "the toolbar reaches the edge",
+      is_inside(grown(tab.bounding_box(css(".toolbar")), 4.0), window),
+    ),
+    ("labels run together", labels.size == 8 and are_apart(labels, 6.0)),
+    ("a label spills", labels.all(label => buttons.any(button => is_inside(label, button)))),
+  ]
+
+  rules.filter(rule => not rule.1).map(rule => "{size.0} by {size.1}: {rule.0}")
+}
+
+test "the first rug's tag and the last's are whole in a small window, and can be pressed" {
+  set_time_limit(120s)
+  tab = open_save(finished(book.remnants[each(0, 19)]))
+  expect faults(tab, each(small_windows)) == []
+  for button in ["Show the seams", "Unpick", "Sew it up", "Cut it again", "Undo"] {
+    tab.click(button)
+  }
+
+  tab.click(css(".ticket footer > :last-child"))
+  expect tab.address().ends_with("drawer") or tab.is_visible("The remnant shelf")
+}
