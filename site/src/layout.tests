@@ -2,6 +2,7 @@
 import json
 import test_tabs { BoundingBox, BrowserTab, css, open_blank_tab, wait }
 import ./book { Remnant }
+import ./grid { Cell, Edge }
 import ./ledger { Ledger }
 
 with test_tabs
@@ -79,4 +80,38 @@ test "the first rug's tag and the last's are whole in a small window, and can be
 
   tab.click(css(".ticket footer > :last-child"))
   expect tab.address().ends_with("drawer") or tab.is_visible("The remnant shelf")
+}
+
+// The page at its fullest: the verdict names a better price, there's an apology for a damaged
+// entry, and the hint's button has its longest label.
+fn open_crowded(remnant: Remnant) -> BrowserTab {
+  puzzle = remnant.puzzle()
+  var rug = copy puzzle.solution, ledger = Ledger()
+  for x in 0..puzzle.side { rug.cut(Edge.between(Cell { x, y: 0 }, Cell { x, y: 1 })) }
+  ledger.record(remnant.id, puzzle, rug)
+  tab = open_save(json.encode(ledger).replace(`"rugs":{`, `"rugs":{"silk":7,`))
+  for button in ["Unpick", "Hint", "Sew it up"] { tab.click(button) }
+  wait(2s)
+  expect tab.count(css(".apology")) == 1 and tab.has_text(css(".verdict"), "would fetch")
+  tab
+}
+
+test "every remnant's tag and toolbar are whole in the small windows" {
+  set_time_limit(120s)
+  tab = open_crowded(book.remnants[each(0..book.remnants.size)])
+  expect small_windows.flat_map(size => faults(tab, size)) == []
+}
+
+// Of all the rugs, the Laird's comes nearest to the tag. The Darn has the longest note.
+test "the tag and the toolbar are whole in larger windows too, on both sides of each change of style" {
+  set_time_limit(120s)
+  tab = open_crowded(book.remnants[each(0, 19)])
+  for width in [320, 390, 416, 500, 544, 600, 667, 735, 736, 800, 1280] {
+    heights: List<Int> = [375, 480, 511, 512, 568, 575, 576, 667, 800]
+    sizes = heights
+      .map(height => (width, height))
+      .filter(size => small_windows.any(least => size.0 >= least.0 and size.1 >= least.1))
+
+    expect sizes.flat_map(size => faults(tab, size)) == []
+  }
 }
