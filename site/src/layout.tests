@@ -9,8 +9,9 @@ with test_tabs
 
 const small_windows: List<(Int, Int)> = [(500, 480), (667, 375), (320, 568)]
 
-fn open_save(text: Str) -> BrowserTab {
+fn open_save(text: Str, has_touch: Bool = false) -> BrowserTab {
   tab = open_blank_tab()
+  if has_touch { tab.add_touch_screen() }
   tab.store(:local, "tweed-ledger", text)
   tab.visit("/")
   wait(2s)
@@ -72,7 +73,7 @@ fn faults(tab: BrowserTab, size: (Int, Int)) -> List<Text> {
 
 test "the first rug's tag and the last's are whole in a small window, and can be pressed" {
   set_time_limit(120s)
-  tab = open_save(finished(book.remnants[each(0, 19)]))
+  tab = open_save(finished(book.remnants[each(0, 19)]), has_touch: true)
   expect faults(tab, each(small_windows)) == []
   for button in ["Show the seams", "Unpick", "Sew it up", "Cut it again", "Undo"] {
     tab.click(button)
@@ -106,7 +107,7 @@ test "every remnant's tag and toolbar are whole in the small windows" {
 test "the tag and the toolbar are whole in larger windows too, on both sides of each change of style" {
   set_time_limit(120s)
   tab = open_crowded(book.remnants[each(0, 19)])
-  for width in [320, 390, 416, 500, 544, 600, 667, 735, 736, 800, 1280] {
+  for width in [320, 383, 384, 500, 544, 600, 667, 735, 736, 800, 1280] {
     heights: List<Int> = [375, 480, 511, 512, 568, 575, 576, 667, 800]
     sizes = heights
       .map(height => (width, height))

@@ -1,13 +1,13 @@
+/* The rug always lies in the far half of the mat. The tag has the near half, and is sized to fit it. */
+.clear-of-rug { position: absolute; inset: 0 50% 0 0.25rem; display: grid; place-content: center; container-type: size; pointer-events: none }
+
 .ticket {
-  position: absolute;
-  top: 50%;
-  left: 26%;
   display: grid;
   justify-items: center;
   gap: 0.6rem;
   width: 19.5rem;
   padding: 3.2rem 1.25rem 1.4rem;
-  translate: -50% -50%;
+  pointer-events: auto;
   rotate: -2.5deg;
   color: #35261a;
   text-align: center;
@@ -30,13 +30,36 @@ footer { display: flex; gap: 0.5rem; margin-top: 0.4rem }
 }
 
 @media (orientation: portrait) {
-  .ticket { top: 26%; left: 50% }
+  .clear-of-rug { inset: 0 0 50% }
 }
 
-@media (width < 46rem), (height < 36rem) {
+@container (width < 21.5rem) or (height < 22.5rem) {
   .ticket { gap: 0.25rem; width: 18rem; padding: 2.6rem 0.5rem 0.7rem }
   h3 { display: none }
   .price { font-size: 2.2rem }
   .verdict { font-size: 0.95rem }
   footer { margin-top: 0 }
+}
+
+/* The smallest tag hangs straight, and has its eyelet, price and verdict on one row. */
+@container (width < 19.5rem) or (height < 14.5rem) {
+  .ticket {
+    grid-template-columns: auto 1fr;
+    align-items: center;
+    gap: 0.2rem 0.4rem;
+    width: min(17rem, 100cqw - 0.6rem);
+    padding: 0.35rem 0.45rem 0.45rem;
+    rotate: none;
+    background:
+      radial-gradient(circle at 0.95rem 1.35rem, var(--mat) 0.2rem, #b4602f 0.24rem 0.42rem, transparent 0.46rem),
+      linear-gradient(160deg, #f3e2b8, #e6cd96);
+    clip-path: polygon(0.8rem 0, calc(100% - 0.8rem) 0, 100% 0.8rem, 100% 100%, 0 100%, 0 0.8rem);
+  }
+
+  .price { margin-left: 1.25rem; font-size: 1.7rem }
+  .verdict { font-size: 0.85rem; line-height: 1.15 }
+  .seams, footer { grid-column: 1 / -1; flex-wrap: wrap; justify-content: space-between; gap: 0.2rem 0.3rem; width: 100% }
+  footer > * { flex: auto }
+  label, button, .button { gap: 0.3rem; font-size: 0.8rem }
+  button, .button { height: 1.9rem; min-height: 0; padding: 0 0.5rem }
 }

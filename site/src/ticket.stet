@@ -12,29 +12,31 @@ pub view Ticket(
   on.again,
   on.browse,
 ) {
-  <section class="ticket light" aria-label="Price tag">
-    <h3>"Handwoven lap rug"</h3>
-    <p class="price">"£{puzzle.price(pieces)}"</p>
-    <p class="verdict">{verdict(puzzle, pieces)}</p>
-    <div class="seams">
-      <label>
-        <input type="checkbox" role="switch" checked={edit @shows_seams}/>"Show the seams"
-      </label>
-      <button on.click={on.unpick()}>"Unpick"</button>
-    </div>
-    <footer>
-      <button class.primary={pieces > puzzle.target} on.click={on.again()}>"Cut it again"</button>
-      if next is some(remnant) {
-        <a class="button" class.primary={pieces <= puzzle.target} href="?remnant={remnant.id}">
-          "Next remnant"<Icon name={icons.arrow_right}/>
-        </a>
-      } else {
-        <button class.primary={pieces <= puzzle.target} on.click={on.browse()}>
-          "See your rugs"
-        </button>
-      }
-    </footer>
-  </section>
+  <div class="clear-of-rug">
+    <section class="ticket light" aria-label="Price tag">
+      <h3>"Handwoven lap rug"</h3>
+      <p class="price">"£{puzzle.price(pieces)}"</p>
+      <p class="verdict">{verdict(puzzle, pieces)}</p>
+      <div class="seams">
+        <label>
+          <input type="checkbox" role="switch" checked={edit @shows_seams}/>"Show the seams"
+        </label>
+        <button on.click={on.unpick()}>"Unpick"</button>
+      </div>
+      <footer>
+        <button class.primary={pieces > puzzle.target} on.click={on.again()}>"Cut it again"</button>
+        if next is some(remnant) {
+          <a class="button" class.primary={pieces <= puzzle.target} href="?remnant={remnant.id}">
+            "Next remnant"<Icon name={icons.arrow_right}/>
+          </a>
+        } else {
+          <button class.primary={pieces <= puzzle.target} on.click={on.browse()}>
+            "See your rugs"
+          </button>
+        }
+      </footer>
+    </section>
+  </div>
 }
 
 fn verdict(puzzle: Puzzle, pieces: Int) -> Text {

@@ -5,7 +5,7 @@ main { display: flex; flex-direction: column; gap: 0.75rem }
 .mat {
   position: relative;
   flex: 1;
-  min-height: 16rem;
+  min-height: 15rem;
   overflow: hidden;
   border-radius: 0.9rem;
   background: radial-gradient(ellipse at 50% 35%, #263431, var(--mat) 75%);
@@ -33,5 +33,13 @@ main { display: flex; flex-direction: column; gap: 0.75rem }
 
 @media (height < 32rem) {
   main { gap: 0.2rem }
-  .mat { min-height: 11rem }
+}
+
+@media (orientation: landscape) {
+  .mat { min-height: 9rem }
+}
+
+/* Here one line is enough for any advice, and the mat needs the room. */
+@media (width >= 40rem) and (height < 32rem) {
+  .advice { min-height: 1.6rem }
 }
