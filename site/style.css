@@ -32,6 +32,7 @@ body { background: var(--paper) }
 
 .masthead { display: flex; align-items: center; gap: 0.25rem; min-height: 2.5rem }
 .masthead h1 { margin: 0 auto 0 0; font-size: 1rem; letter-spacing: 0.14em; text-transform: uppercase; color: var(--primary-text) }
+.apology { margin: 0 auto 0 0; padding: 0.15rem 0.6rem; border: 1px solid var(--primary); font-weight: 600; line-height: 1.15 }
 
 dialog { background: var(--paper) }
 dialog > header { display: flex; align-items: start; justify-content: space-between; gap: 1rem }

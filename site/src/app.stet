@@ -34,7 +34,11 @@ view Page() {
     <title>"{@remnant.title} · Recut the Checked Tweed"</title>
     <tweed.Looms/>
     <header class="masthead">
-      <h1>"Recut the Checked Tweed"</h1>
+      // The apology takes the title's place, so that the mat doesn't move when it goes.
+      <h1 class.sr-only={saved.is_damaged}>"Recut the Checked Tweed"</h1>
+      if saved.is_damaged {
+        <p class="apology alert warning" role="alert">"Some saved work couldn’t be read."</p>
+      }
       <button class="ghost" on.click={@sheet = :shelf}>
         <Icon name={icons.layout_grid}/><span>"Remnants"</span>
       </button>

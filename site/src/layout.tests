@@ -13,8 +13,8 @@ fn open_save(text: Str, has_touch: Bool = false) -> BrowserTab {
   tab = open_blank_tab()
   if has_touch { tab.add_touch_screen() }
   tab.store(:local, "tweed-ledger", text)
+  tab.set_reduced_motion(true)  // So there's no need to wait for the tag to arrive.
   tab.visit("/")
-  wait(2s)
   tab
 }
 
@@ -47,7 +47,7 @@ fn are_apart(boxes: [BoundingBox], gap: F64) -> Bool {
 // What's wrong with a finished rug's page in a window of this size.
 fn faults(tab: BrowserTab, size: (Int, Int)) -> List<Text> {
   tab.resize(size.0, size.1)
-  wait(100ms)
+  wait(20ms)
   window = BoundingBox { x: 0.0, y: 0.0, width: F64(size.0), height: F64(size.1) }
   (mat, tag) = (tab.bounding_box(css(".mat")), tab.bounding_box(css(".ticket")))
   parts = tab.bounding_boxes(css(".ticket :is(p, label, button, a)"))
@@ -92,7 +92,6 @@ fn open_crowded(remnant: Remnant) -> BrowserTab {
   ledger.record(remnant.id, puzzle, rug)
   tab = open_save(json.encode(ledger).replace(`"rugs":{`, `"rugs":{"silk":7,`))
   for button in ["Unpick", "Hint", "Sew it up"] { tab.click(button) }
-  wait(2s)
   expect tab.count(css(".apology")) == 1 and tab.has_text(css(".verdict"), "would fetch")
   tab
 }
@@ -115,4 +114,13 @@ test "the tag and the toolbar are whole in larger windows too, on both sides of 
 
     expect sizes.flat_map(size => faults(tab, size)) == []
   }
+}
+
+test "the mat keeps its place when the apology goes" {
+  tab = open_crowded(book.remnants[0])
+  (width, height) = each(small_windows + [(1280, 800)])
+  tab.resize(width, height)
+  mat = tab.bounding_box(css(".mat"))
+  tab.click("Start over")
+  expect tab.count(css(".apology")) == 0 and tab.bounding_box(css(".mat")) == mat
 }

@@ -1,11 +1,7 @@
-main { display: flex; flex-direction: column; gap: 0.75rem }
-
-.apology { margin: 0; padding-block: 0.15rem; font-weight: 600 }
+main { display: grid; grid-template: auto minmax(15rem, 1fr) auto auto / minmax(0, 1fr); gap: 0.75rem; min-height: 0 }
 
 .mat {
   position: relative;
-  flex: 1;
-  min-height: 15rem;
   overflow: hidden;
   border-radius: 0.9rem;
   background: radial-gradient(ellipse at 50% 35%, #263431, var(--mat) 75%);
@@ -14,7 +10,7 @@ main { display: flex; flex-direction: column; gap: 0.75rem }
 
 /* The button is taller than the advice, and mustn't take that room from the mat. */
 .standing { display: flex; align-items: center; justify-content: center; gap: 0.75rem }
-.standing button { flex: none; margin-block: -0.5rem }
+.standing button { flex: none; height: 1.9rem; min-height: 0; margin-block: -0.5rem; padding-block: 0 }
 
 .advice { display: flex; align-items: center; justify-content: center; gap: 0.5rem; min-height: 1.5rem; margin: 0; text-align: center }
 .advice:not(.tone-plain) { font-weight: 600 }
@@ -36,7 +32,7 @@ main { display: flex; flex-direction: column; gap: 0.75rem }
 }
 
 @media (orientation: landscape) {
-  .mat { min-height: 9rem }
+  main { grid-template-rows: auto minmax(9rem, 1fr) auto auto }
 }
 
 /* Here one line is enough for any advice, and the mat needs the room. */

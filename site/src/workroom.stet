@@ -77,9 +77,6 @@ pub view Workroom(remnant: Remnant, number: Int, next: Remnant?, on.browse, chil
         target={@bench.puzzle.target}
         price={@price}
       />
-      if saved.is_damaged {
-        <p class="apology alert warning" role="alert">"Some saved work couldn’t be read."</p>
-      }
       <div class="mat">
         <Table bench={edit @bench} is_locked={@is_sewn}>
           <Scene
