@@ -154,6 +154,10 @@ test "a damaged entry can't pass for another" {
   expect_to_cost_only_itself(each(0..6), _ => `{"rugs":{"about":{"lay":[],"cuts":[]}}}`)
 }
 
+test "an entry that's stuttered many times over is read only once" {
+  expect_to_cost_only_itself(each(0, 3), _ => `{"darn":`.repeat(20_000))
+}
+
 test "a sound save is read as it was, even with work on a remnant that isn't in this book" {
   var ledger = three_rugs()
   ledger.record("silk", darn(), darn().solution)

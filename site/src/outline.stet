@@ -38,9 +38,9 @@ fn scavenge(text: Str) -> Outline {
     if name is "last_worked" | "drafts" | "rugs" { section = name }
     if not book.remnants.any(remnant => remnant.id == name) { continue }
     match section {
-      "last_worked" => if outline.last_worked == "" { outline.last_worked = name }
-      "drafts" => _ = outline.drafts.get_or_insert(name, object_after_name(text[end..]))
-      "rugs" => _ = outline.rugs.get_or_insert(name, object_after_name(text[end..]))
+      "last_worked" if outline.last_worked == "" => outline.last_worked = name
+      "drafts" if not outline.drafts.has(name) => outline.drafts[name] = object_after_name(text[end..])
+      "rugs" if not outline.rugs.has(name) => outline.rugs[name] = object_after_name(text[end..])
       else => {}
     }
   }
