@@ -103,17 +103,16 @@ test "every remnant's tag and toolbar are whole in the small windows" {
 }
 
 // Of all the rugs, the Laird's comes nearest to the tag. The Darn has the longest note.
-test "the tag and the toolbar are whole in larger windows too, on both sides of each change of style" {
+test "the tag and the toolbar are whole in larger windows too" {
   set_time_limit(120s)
   tab = open_crowded(book.remnants[each(0, 19)])
-  for width in [320, 383, 384, 500, 544, 600, 667, 735, 736, 800, 1280] {
-    heights: List<Int> = [375, 480, 511, 512, 568, 575, 576, 667, 800]
-    sizes = heights
-      .map(height => (width, height))
-      .filter(size => small_windows.any(least => size.0 >= least.0 and size.1 >= least.1))
+  width = each(320, 383, 384, 500, 544, 600, 667, 735, 736, 800, 1280)
+  heights: List<Int> = [375, 480, 511, 512, 568, 575, 576, 667, 800]
+  sizes = heights
+    .map(height => (width, height))
+    .filter(size => small_windows.any(least => size.0 >= least.0 and size.1 >= least.1))
 
-    expect sizes.flat_map(size => faults(tab, size)) == []
-  }
+  expect sizes.flat_map(size => faults(tab, size)) == []
 }
 
 test "the mat keeps its place when the apology goes" {

@@ -39,7 +39,8 @@ fn scavenge(text: Str) -> Outline {
     if not book.remnants.any(remnant => remnant.id == name) { continue }
     match section {
       "last_worked" if outline.last_worked == "" => outline.last_worked = name
-      "drafts" if not outline.drafts.has(name) => outline.drafts[name] = object_after_name(text[end..])
+      "drafts" if not outline.drafts.has(name) =>
+        outline.drafts[name] = object_after_name(text[end..])
       "rugs" if not outline.rugs.has(name) => outline.rugs[name] = object_after_name(text[end..])
       else => {}
     }
