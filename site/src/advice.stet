@@ -1,11 +1,12 @@
 // The one sentence that best tells the player where they stand.
 import ./bench { Bench }
 import ./rug { Inspection }
+import ./survey { Survey }
 
 pub type Tone = plain | overlap | colors | weave | good
 pub data Advice { text: Text, tone: Tone = :plain }
 
-pub fn advise(bench: Bench, found: Inspection) -> Advice {
+pub fn advise(bench: Bench, found: Inspection, survey: Survey) -> Advice {
   if found.is_perfect() and bench.is_unpicked {
     return Advice { text: "The rug is unpicked. Mend, cut or move its pieces." }
   }
@@ -17,7 +18,7 @@ pub fn advise(bench: Bench, found: Inspection) -> Advice {
     }
   }
 
-  fault(found, bench.puzzle.side) else Advice { text: next_step(bench, found) }
+  fault(found, bench.puzzle.side) else warning(survey) else Advice { text: next_step(bench, found) }
 }
 
 fn fault(found: Inspection, side: Int) -> Advice? {
@@ -39,6 +40,15 @@ fn fault(found: Inspection, side: Int) -> Advice? {
 
   if seams.any(seam => seam.verdict == :colors_break) {
     return Advice { text: "The weave matches, but the checks break across a seam.", tone: :colors }
+  }
+
+  none
+}
+
+// What's wrong with the laid cloth, though no mark shows it.
+fn warning(survey: Survey) -> Advice? {
+  if survey.pattern is none and not survey.laid.is_empty() {
+    return Advice { text: "The pieces in the square don’t share one pattern.", tone: :colors }
   }
 
   none

@@ -6,6 +6,7 @@ import ./mat { Mat }
 import ./point { Point }
 import ./puzzle { Puzzle }
 import ./stroke { Stroke }
+import ./survey { Survey }
 import ./work { Work }
 
 pub type Tool = cut | move | mend
@@ -60,6 +61,11 @@ pub fn Bench.settled_work(self) -> Work {
   claim result.has_the_cloth_of(@puzzle.solution)
 
   if @gesture is :carrying(carry) { carry.before } else { @work }
+}
+
+pub fn Bench.survey(self) -> Survey {
+  carried: List<Cell> = if @gesture is :carrying(carry) { @work.piece_with(carry.cell) } else { [] }
+  Survey.of(@puzzle, @work, carried: carried)
 }
 
 pub fn Bench.is_untouched(self) -> Bool { @work == @puzzle.uncut(@mat.home) }

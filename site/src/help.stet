@@ -47,9 +47,9 @@ view Sample(right: Placement) {
 
   <figure>
     <svg viewBox="0 0 4 3" aria-hidden="true">
-      <Yardage area={Area.of_size(2, 3)} placement={Placement {}} cloth={cloth}/>
+      <Yardage squares={Area.of_size(2, 3).cells()} placement={Placement {}} cloth={cloth}/>
       <Yardage
-        area={Area { first: Cell { x: 2, y: 0 }, last: Cell { x: 3, y: 2 } }}
+        squares={Area { first: Cell { x: 2, y: 0 }, last: Cell { x: 3, y: 2 } }.cells()}
         placement={right}
         cloth={cloth}
       />

@@ -1,6 +1,10 @@
 // Steps and questions that the page's tests share. Places are in the table's own coordinates, in
 // which the frame starts at 0, 0.
 import test_tabs { BrowserTab, css, wait }
+import ./grid { Area, Cell, Edge, Placement, Turn }
+import ./mat { Mat }
+import ./puzzle { Puzzle }
+import ./work { Work }
 
 pub fn swipe(tab: BrowserTab, points: [(F64, F64)]) {
   for at, (x, y) in points {
@@ -44,4 +48,35 @@ pub fn takings(tab: BrowserTab) -> Text {
   totals = tab.texts(css("#takings")).join("")
   tab.click("Close")
   totals
+}
+
+// The top strip goes along the top of the frame. The patch lies clear of it, one square out of step.
+pub fn lay_the_strip_and_patch(tab: BrowserTab) {
+  cut_the_corner(tab)
+  tab.click("Cut")
+  swipe(tab, [(-9.0, 1.0), (-4.0, 1.0)])
+  frame_the_body(tab)
+  swipe(tab, [(-3.5, 2.5), (2.5, 2.5)])
+}
+
+// How many bare squares show the pattern that they need.
+pub fn patterned(tab: BrowserTab) -> Int {
+  if tab.count(css(".needed path")) == 0 { return 0 }
+  (tab.attribute(css(".needed path"), "d") else "").bytes.count(letter => letter == 'M')
+}
+
+// A block of cells is cut from round one of them, and dropped with that one in the frame.
+pub data Toss { cell: u8, reach: u8, square: u8, turn: Turn }
+
+pub fn tossed(puzzle: Puzzle, tosses: [Toss]) -> Work {
+  (cells, squares) = (puzzle.cells(), Area.of_size(puzzle.side, puzzle.side).cells())
+  var lay = copy puzzle.uncut(Mat.for_puzzle(puzzle).home).lay
+  for toss in tosses {
+    held = cells[Int(toss.cell) % cells.size]
+    block = Area { first: held, last: held }.grown(Int(toss.reach) % 8)
+    placement = Placement.putting(held, squares[Int(toss.square) % squares.size], toss.turn)
+    for cell in cells.filter(cell => block.has(cell)) { lay[cell] = placement }
+  }
+
+  Work(lay)
 }

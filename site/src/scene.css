@@ -3,6 +3,10 @@
 
 .frame { fill: white; opacity: 0.06 }
 
+/* What the bare squares need is faint, and in separate tiles, so that it isn't taken for cloth. */
+.needed { opacity: 0.3 }
+.gaps { fill: none; stroke: var(--mat); stroke-width: 0.1 }
+
 /* The frame's line is drawn over the cloth, so that it shows what hangs off. */
 .frame-line { fill: none; stroke-dasharray: 0.34 0.16; stroke-dashoffset: 0.17; stroke-linecap: round; pointer-events: none }
 .frame-line .shadow { stroke: var(--mat); stroke-width: 0.11; opacity: 0.55 }

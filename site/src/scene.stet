@@ -10,14 +10,20 @@ import ./paths
 import ./piece { Piece }
 import ./puzzle { Puzzle }
 import ./rug { Inspection }
+import ./survey { Survey }
+import ./tweed { Yardage }
 
-pub view Scene(bench: Bench, cloth: Cloth, found: Inspection, is_sewn: Bool, shows_seams: Bool) {
+pub view Scene(bench: Bench, cloth: Cloth, found: Inspection, survey: Survey, is_sewn: Bool, shows_seams: Bool) {
   live pieces = pile(bench.work)
   live chalked: List<Edge> = if is_sewn { [] } else { bench.chalked_cuts() }
   live traced = paths.lines(bench.traced_lines())
 
   <g class.sewn={is_sewn} class.seamless={is_sewn and not shows_seams}>
     <Backdrop puzzle={bench.puzzle} mat={bench.mat}/>
+    if survey.pattern is some(pattern) {
+      <g class="needed"><Yardage squares={survey.bare} cloth={cloth} placement={pattern}/></g>
+      <path class="gaps" d={paths.squares(survey.bare)}/>
+    }
 
     // A piece that's cut or mended is drawn afresh, or it would slide to its new middle.
     for cells in @pieces key cells {

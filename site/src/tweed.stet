@@ -1,6 +1,6 @@
 // Weaves a cloth, thread by thread, as an SVG pattern that shapes can be filled with.
 import ./cloths { Cloth }
-import ./grid { Area, Placement }
+import ./grid { Cell, Placement }
 import ./paths
 import ./sett { Yarn, threads_per_cell }
 
@@ -43,10 +43,10 @@ view Weave(cloth: Cloth) {
   </pattern>
 }
 
-// Covers an area of the table with uncut cloth that lies as given.
-pub view Yardage(area: Area, cloth: Cloth, placement: Placement) {
+// Covers some squares of the table with uncut cloth that lies as given.
+pub view Yardage(squares: [Cell], cloth: Cloth, placement: Placement) {
   <path
-    d={paths.squares(area.cells().map(square => placement.cell_at(square)))}
+    d={paths.squares(squares.map(square => placement.cell_at(square)))}
     transform="translate({placement.shift.x} {placement.shift.y}) rotate({90 * Int(placement.turn)} 0.5 0.5)"
     fill="url(#tweed-{Int(cloth)})"
   />

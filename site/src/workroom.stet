@@ -20,7 +20,8 @@ pub view Workroom(remnant: Remnant, number: Int, next: Remnant?, on.browse, chil
   live pieces = @bench.work.pieces().size
   live found = @bench.puzzle.inspect(@bench.work)
   live is_sewn = @found.is_perfect() and not @bench.is_carrying() and not @bench.is_unpicked
-  live advice = advise(@bench, @found)
+  live survey = @bench.survey()
+  live advice = advise(@bench, @found, @survey)
 
   // Until there are enough pieces for a rug, the price is that of one that meets the target.
   live price =
@@ -83,6 +84,7 @@ pub view Workroom(remnant: Remnant, number: Int, next: Remnant?, on.browse, chil
             bench={@bench}
             cloth={remnant.cloth}
             found={@found}
+            survey={@survey}
             is_sewn={@is_sewn}
             shows_seams={@shows_seams}
           />
