@@ -1,9 +1,11 @@
 // The one sentence that best tells the player where they stand.
 import ./bench { Bench }
+import ./dead_end { is_dead_end }
 import ./rug { Inspection }
+import ./sett { Sett }
 import ./survey { Survey }
 
-pub type Tone = plain | overlap | colors | weave | good
+pub type Tone = plain | overlap | colors | weave | dead_end | good
 pub data Advice { text: Text, tone: Tone = :plain }
 
 pub fn advise(bench: Bench, found: Inspection, survey: Survey) -> Advice {
@@ -18,7 +20,7 @@ pub fn advise(bench: Bench, found: Inspection, survey: Survey) -> Advice {
     }
   }
 
-  fault(found, bench.puzzle.side) else warning(survey) else Advice { text: next_step(bench, found) }
+  fault(found, bench.puzzle.side) else warning(survey, bench.puzzle.sett) else Advice { text: next_step(bench, found) }
 }
 
 fn fault(found: Inspection, side: Int) -> Advice? {
@@ -46,9 +48,13 @@ fn fault(found: Inspection, side: Int) -> Advice? {
 }
 
 // What's wrong with the laid cloth, though no mark shows it.
-fn warning(survey: Survey) -> Advice? {
+fn warning(survey: Survey, sett: Sett) -> Advice? {
   if survey.pattern is none and not survey.laid.is_empty() {
     return Advice { text: "The pieces in the square don’t share one pattern.", tone: :colors }
+  }
+
+  if is_dead_end(survey, sett) {
+    return Advice { text: "It’s a dead end: no rug can be finished around this. Shift the cloth.", tone: :dead_end }
   }
 
   none
