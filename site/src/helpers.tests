@@ -80,3 +80,28 @@ pub fn tossed(puzzle: Puzzle, tosses: [Toss]) -> Work {
 
   Work(lay)
 }
+
+// Each number picks a cell, and cuts along its right side or its bottom.
+pub fn slit(work: Work, slits: [u8]) -> Work {
+  var cuts = copy work.cuts
+  for number in slits {
+    cell = work.lay.key_at(Int(number) / 2 % work.lay.size)
+    other = if number % 2 == 0 { cell.right() } else { cell.below() }
+    if work.lay.has(other) { cuts.add(Edge.between(cell, other)) }
+  }
+
+  Work(work.lay, cuts: cuts)
+}
+
+// These cells lie as the book's rug would have them after this turn, and the rest are at home.
+pub fn as_in_the_book(puzzle: Puzzle, cells: [Cell], turn: Turn) -> Work {
+  frame = Area.around(Area.of_size(puzzle.side, puzzle.side).cells().map(square => turn.apply(square)))
+  var lay = copy puzzle.uncut(Mat.for_puzzle(puzzle).home).lay
+  for cell in cells {
+    square = turn.apply(puzzle.solution.square_of(cell)).minus(frame.first)
+    turned = Turn.all[(Int(puzzle.solution.lay[cell].turn) + Int(turn)) % 4]
+    lay[cell] = Placement.putting(cell, square, turned)
+  }
+
+  Work(lay)
+}
