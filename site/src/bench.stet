@@ -1,10 +1,13 @@
 // A remnant that's being worked on, and what the player's hand is doing to it.
 import extra/undo
+import ./dead_end { is_dead_end }
 import ./grid { Cell, Edge }
+import ./guide { Guide }
 import ./hint { Hint }
 import ./mat { Mat }
 import ./point { Point }
 import ./puzzle { Puzzle }
+import ./rug { Inspection }
 import ./stroke { Stroke }
 import ./survey { Survey }
 import ./work { Work }
@@ -29,7 +32,8 @@ pub type Bench {
   pub readonly chosen: Cell? = none,  // The cell that the chosen piece turns about.
   pub readonly history: undo.History<Work> = undo.History<Work>.new(),
   pub readonly is_unpicked: Bool = false,  // The cloth makes a rug, but is being left unsewn.
-  pub hint: Hint = :unasked,
+  pub readonly hint: Hint = :unasked,
+  pub readonly guide: Guide? = none,  // What "From here" has chalked.
   gesture: Gesture = :idle,
 }
   // Whatever the player does, every cell of the remnant is on the table once, and no other is.
@@ -37,6 +41,9 @@ pub type Bench {
 
   // So it is in the work that an interrupted drag goes back to.
   claim if @gesture is :carrying(carry) { carry.before.has_the_cloth_of(@puzzle.solution) }
+
+  // There's only ever one kind of chalk on the table.
+  claim @guide is none or @hint == :unasked
   claim every method { identical(@puzzle, old @puzzle) }
 
 pub fn Bench.new(take puzzle: Puzzle, take saved: Work? = none) -> Bench {
@@ -76,10 +83,42 @@ pub fn Bench.traced_lines(self) -> List<Edge> {
   if @gesture is :tracing(stroke) { stroke.lines() } else { [] }
 }
 
-// The cuts that are chalked on the cloth, and haven't been made yet.
-pub fn Bench.chalked_cuts(self) -> List<Edge> {
-  @hint.cuts(@puzzle).filter(cut => not @work.cuts.has(cut))
+fn Bench.chalk(self) -> List<Edge> {
+  if @guide is some(guide) { guide.cuts } else { @hint.cuts(@puzzle) }
 }
+
+// The cuts that are chalked on the cloth, and haven't been made yet.
+pub fn Bench.chalked_cuts(self) -> List<Edge> { @chalk().filter(cut => not @work.cuts.has(cut)) }
+
+pub fn Bench.show_hint(edit self, hint: Hint) {
+  @guide = none
+  @hint = hint
+}
+
+// Whether "From here" is on. The page has inspected and surveyed the work already.
+pub fn Bench.can_guide(self, found: Inspection, survey: Survey) -> Bool {
+  found.doubled.is_empty()
+    and not survey.bare.is_empty()
+    and survey.pattern is not none
+    and not is_dead_end(survey, @puzzle.sett)
+}
+
+pub fn Bench.guide_from_here(edit self) {
+  claim identical(@settled_work(), old @settled_work()) and identical(@history, old @history)
+
+  if not @can_guide(@puzzle.inspect(@work), @survey()) { return }
+
+  // A piece that was being carried goes back to where it lay, which may spoil things.
+  @cancel()
+  if not @can_guide(@puzzle.inspect(@work), @survey()) { return }
+  guide = Guide.of(@puzzle, @work) else panic("there's no plan, though it isn't a dead end")
+  @tool = if guide.cuts.is_empty() { :move } else { :cut }
+  @choose(guide.piece.cells)
+  @hint = :unasked
+  @guide = guide
+}
+
+fn Bench.choose(edit self, piece: [Cell]) { @chosen = piece[piece.size / 2] }
 
 pub fn Bench.choose_tool(edit self, tool: Tool) {
   @cancel()
@@ -170,10 +209,13 @@ fn Bench.finish_stroke(edit self, stroke: Stroke) {
       and not @is_following_chalk(before)
       and smallest_new_piece(before, @work) is some(piece) {
     @tool = :move
-    @chosen = piece[piece.size / 2]
+    @choose(piece)
   }
 
   @remember(before)
+
+  // The stroke may have freed a smaller piece too, but it's the chalked one that's wanted.
+  if @guide is some(guide) { @choose(guide.piece.cells) }
 
   // A cut is the one step that doesn't sew a rug up again, so that its new piece can be moved.
   if is_left_unpicked { @is_unpicked = true }
@@ -181,7 +223,7 @@ fn Bench.finish_stroke(edit self, stroke: Stroke) {
 
 // Whether all that's been cut since `before` was chalked, and there's more chalk to cut.
 fn Bench.is_following_chalk(self, before: Work) -> Bool {
-  chalk = @hint.cuts(@puzzle)
+  chalk = @chalk()
   @work.cuts.all(cut => before.cuts.has(cut) or chalk.has(cut)) and not @chalked_cuts().is_empty()
 }
 
@@ -210,6 +252,10 @@ fn Bench.remember(edit self, before: Work) {
   if before == @work { return }
   @history.record(before)
   @is_unpicked = false
+  if @guide is some(guide)
+      and (not guide.allows(before, @work) or guide.is_done(@work, @puzzle.sett)) {
+    @guide = none
+  }
 }
 
 // Gives up the gesture if there is one, and otherwise takes back a step.
@@ -238,7 +284,11 @@ pub fn Bench.redo(edit self) {
 // No claim can speak of the steps that extra/undo keeps, so each is checked as it comes back.
 fn Bench.go_to(edit self, take step: Work) {
   if not step.fits(@puzzle.solution) { panic("the history has a step from another remnant") }
-  if step != @work { @is_unpicked = false }
+  if step != @work {
+    @is_unpicked = false
+    @guide = none
+  }
+
   @work = step
 }
 

@@ -22,7 +22,7 @@ pub fn run(edit bench: Bench, shortcut: Shortcut, is_sewn: Bool) {
     :move => bench.choose_tool(:move)
     :mend => bench.choose_tool(:mend)
     :turn => bench.turn()
-    :hint => bench.hint = bench.hint.next()
+    :hint => bench.show_hint(bench.hint.next())
     :cancel => bench.cancel()
     :undo => bench.undo()
     :redo => bench.redo()

@@ -86,7 +86,7 @@ test "a hand that follows the chalk, in any order, makes every rug in its target
   var rng = random.new(each(1, 2, 3))
   for remnant in book.remnants {
     var bench = Bench(remnant.puzzle())
-    bench.hint = :all_cuts
+    bench.show_hint(:all_cuts)
     var cuts = bench.chalked_cuts()
     rng.shuffle(edit cuts)
     for cut in cuts {
@@ -108,7 +108,7 @@ test "a freed piece brings the hand, unless only chalk was cut and more is left"
   strokes: List<(u8, u8)>,
 ) {
   var bench = Bench(book.remnants[Int(which) % book.remnants.size].puzzle())
-  bench.hint = hint
+  bench.show_hint(hint)
   (lines, chalk) = (bench.puzzle.solution.cuts.keys(), hint.cuts(bench.puzzle))
   for (place, extra) in strokes {
     before = copy bench.work

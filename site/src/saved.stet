@@ -37,7 +37,7 @@ pub fn open(remnant: Remnant) -> Bench {
   var bench = Bench(puzzle, saved: @ledger.work_on(remnant.id, puzzle))
 
   // A newcomer's first cut is chalked for them.
-  if @ledger.drafts.is_empty() and remnant.id == book.remnants[0].id { bench.hint = :all_cuts }
+  if @ledger.drafts.is_empty() and remnant.id == book.remnants[0].id { bench.show_hint(:all_cuts) }
 
   bench
 }

@@ -37,7 +37,7 @@ pub view Toolbar(edit bench: Bench, is_sewn: Bool) {
         icon={icons.lightbulb}
         label={@bench.hint.next_label}
         disabled={is_sewn}
-        on.click={@bench.hint = @bench.hint.next()}
+        on.click={@bench.show_hint(@bench.hint.next())}
       />
     </div>
   </div>
