@@ -1,6 +1,6 @@
 // Whatever the window's size, the price tag and the toolbar have to be whole.
 import json
-import test_tabs { BoundingBox, BrowserTab, css, open_blank_tab, wait }
+import test_tabs { BoundingBox, BrowserTab, css, open_blank_tab, open_tab, wait }
 import ./book { Remnant }
 import ./grid { Cell, Edge }
 import ./ledger { Ledger }
@@ -122,4 +122,34 @@ test "the mat keeps its place when the apology goes" {
   mat = tab.bounding_box(css(".mat"))
   tab.click("Start over")
   expect tab.count(css(".apology")) == 0 and tab.bounding_box(css(".mat")) == mat
+}
+
+// Cloth can be put anywhere on the table, and is never drawn outside it.
+fn caption_faults(tab: BrowserTab, size: (Int, Int)) -> List<Text> {
+  tab.resize(size.0, size.1)
+  wait(20ms)
+  window = BoundingBox { x: 0.0, y: 0.0, width: F64(size.0), height: F64(size.1) }
+  (mat, caption) = (tab.bounding_box(css(".mat")), tab.bounding_box(css(".caption")))
+  rules: List<(Text, Bool)> = [
+    ("the caption is clipped", is_inside(caption, mat) and is_inside(mat, window)),
+    ("the caption runs over", not tab.overflows_horizontally(css(".caption"))),
+    ("the caption could cover cloth", not caption.overlaps(tab.bounding_box(css("#table")))),
+  ]
+
+  rules.filter(rule => not rule.1).map(rule => "{size.0} by {size.1}: {rule.0}")
+}
+
+// The small windows, and those on each side of where the caption's styles change.
+const caption_windows: List<(Int, Int)> =
+  small_windows + [(639, 480), (640, 480), (735, 375), (736, 375), (1280, 800)]
+
+test "no hint's caption covers cloth, or moves it" {
+  set_time_limit(120s)
+  tab = open_tab("/?remnant=laird")
+  frame = tab.bounding_box(css(".frame"))
+  tab.press("h")
+  expect tab.bounding_box(css(".frame")) == frame
+  for _ in 0..2 { tab.press("h") }
+  expect tab.is_visible("The chalk shows the cutting, and the seams of the rug.")
+  expect caption_windows.flat_map(size => caption_faults(tab, size)) == []
 }

@@ -1,8 +1,8 @@
 #table {
   position: absolute;
-  inset: 0;
+  inset: var(--caption-room) 0 0;
   width: 100%;
-  height: 100%;
+  height: calc(100% - var(--caption-room));
   outline: none;
   touch-action: none;
   user-select: none;

@@ -1,6 +1,8 @@
 main { display: grid; grid-template: auto minmax(15rem, 1fr) auto auto / minmax(0, 1fr); gap: 0.75rem; min-height: 0 }
 
+/* The caption has a strip above the table, which is kept even when it's empty, so the cloth stays still. */
 .mat {
+  --caption-room: 1.7rem;
   position: relative;
   overflow: hidden;
   border-radius: 0.9rem;
@@ -18,13 +20,18 @@ main { display: grid; grid-template: auto minmax(15rem, 1fr) auto auto / minmax(
 .advice.tone-weave::before { background: var(--broken-weave) }
 .advice.tone-good::before { background: #8fbf6a }
 
-.caption { position: absolute; inset: 0.45rem 1rem auto; margin: 0; font: italic 1rem var(--font-heading); color: var(--hint); pointer-events: none }
+.caption { position: absolute; inset: 0.45rem 1rem auto; margin: 0; font: italic 1rem/1.15 var(--font-heading); color: var(--hint); pointer-events: none }
 
 /* The advice keeps room for two lines, so that the mat never changes size under a finger. */
 @media (width < 46rem) {
   main { gap: 0.35rem }
+  .mat { --caption-room: 1.2rem }
   .advice { min-height: 2.3rem; font-size: 0.85rem; line-height: 1.25 }
   .caption { inset: 0.2rem 0.7rem auto; font-size: 0.85rem }
+}
+
+@media (width < 40rem) {
+  .mat { --caption-room: 2.2rem }
 }
 
 @media (height < 32rem) {
