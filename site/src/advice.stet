@@ -1,6 +1,7 @@
 // The one sentence that best tells the player where they stand.
 import ./bench { Bench }
 import ./dead_end { is_dead_end }
+import ./grid { Turn }
 import ./rug { Inspection }
 import ./sett { Sett }
 import ./survey { Survey }
@@ -20,7 +21,9 @@ pub fn advise(bench: Bench, found: Inspection, survey: Survey) -> Advice {
     }
   }
 
-  fault(found, bench.puzzle.side) else warning(survey, bench.puzzle.sett) else Advice { text: next_step(bench, found) }
+  fault(found, bench.puzzle.side)
+    else warning(survey, bench.puzzle.sett)
+    else Advice { text: next_step(bench, found) }
 }
 
 fn fault(found: Inspection, side: Int) -> Advice? {
@@ -54,7 +57,10 @@ fn warning(survey: Survey, sett: Sett) -> Advice? {
   }
 
   if is_dead_end(survey, sett) {
-    return Advice { text: "It’s a dead end: no rug can be finished around this. Shift the cloth.", tone: :dead_end }
+    return Advice {
+      text: "It’s a dead end: no rug can be finished around this. Shift the cloth.",
+      tone: :dead_end,
+    }
   }
 
   none
@@ -75,6 +81,19 @@ fn next_step(bench: Bench, found: Inspection) -> Text {
 
 // What the chalk on the table means.
 pub fn caption(bench: Bench) -> Text {
+  if bench.guide is some(guide) {
+    price = bench.puzzle.price(guide.promised)
+    return "From here it can be made in {guide.promised} pieces, for £{price}."
+      + turning(guide.turn_left(bench.work, bench.puzzle.sett))
+  }
+
   is_used_up = bench.hint is :some_cuts | :all_cuts and bench.chalked_cuts().is_empty()
   if is_used_up { "You’ve made every cut that was chalked." } else { bench.hint.caption }
+}
+
+table turning(turn: Turn) -> Str {
+  :upright        => ""
+  :quarter        => " Give the piece a quarter turn."
+  :half           => " Give the piece a half turn."
+  :three_quarters => " Give the piece three quarter turns."
 }

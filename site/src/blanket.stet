@@ -11,7 +11,9 @@ pub view Blanket(cloth: Cloth, side: Int, placement: Placement) {
       if thread % 2 == 1 { <path d={tassels(thread, side)} stroke={yarn.color}/> }
     }
   </g>
-  <g class="rug"><Yardage squares={Area.of_size(side, side).cells()} cloth={cloth} placement={placement}/></g>
+  <g class="rug">
+    <Yardage squares={Area.of_size(side, side).cells()} cloth={cloth} placement={placement}/>
+  </g>
 }
 
 fn yarns_across(cloth: Cloth, side: Int, placement: Placement) -> List<Yarn> {

@@ -50,7 +50,8 @@ pub fn takings(tab: BrowserTab) -> Text {
   totals
 }
 
-// The top strip goes along the top of the frame. The patch lies clear of it, one square out of step.
+// The top strip goes along the top of the frame. The patch lies clear of it, one square out of
+// step.
 pub fn lay_the_strip_and_patch(tab: BrowserTab) {
   cut_the_corner(tab)
   tab.click("Cut")
@@ -95,7 +96,8 @@ pub fn slit(work: Work, slits: [u8]) -> Work {
 
 // These cells lie as the book's rug would have them after this turn, and the rest are at home.
 pub fn as_in_the_book(puzzle: Puzzle, cells: [Cell], turn: Turn) -> Work {
-  frame = Area.around(Area.of_size(puzzle.side, puzzle.side).cells().map(square => turn.apply(square)))
+  frame =
+    Area.around(Area.of_size(puzzle.side, puzzle.side).cells().map(square => turn.apply(square)))
   var lay = copy puzzle.uncut(Mat.for_puzzle(puzzle).home).lay
   for cell in cells {
     square = turn.apply(puzzle.solution.square_of(cell)).minus(frame.first)
@@ -105,3 +107,5 @@ pub fn as_in_the_book(puzzle: Puzzle, cells: [Cell], turn: Turn) -> Work {
 
   Work(lay)
 }
+
+pub fn tool(tab: BrowserTab) -> List<Text> { tab.texts(css(".tools [aria-pressed=true]")) }

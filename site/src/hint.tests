@@ -3,7 +3,7 @@ import test_tabs { BrowserTab, css, open_tab }
 import ./bench { Bench }
 import ./book
 import ./grid { Cell, Edge }
-import ./helpers { figures, span, swipe }
+import ./helpers { figures, span, swipe, tool }
 import ./point { Point }
 
 fn chalked(tab: BrowserTab, within: Str) -> Text {
@@ -36,8 +36,6 @@ fn with_the_lairds_cutting_chalked() -> BrowserTab {
   tab.click("Next hint")
   tab
 }
-
-fn tool(tab: BrowserTab) -> List<Text> { tab.texts(css(".tools [aria-pressed=true]")) }
 
 test "the shears stay in hand until the last of the chalk is cut" with test_tabs {
   tab = with_the_lairds_cutting_chalked()

@@ -3,6 +3,7 @@ import json
 import test_tabs { BoundingBox, BrowserTab, css, open_blank_tab, open_tab, wait }
 import ./book { Remnant }
 import ./grid { Cell, Edge }
+import ./helpers { swipe }
 import ./ledger { Ledger }
 
 with test_tabs
@@ -64,7 +65,7 @@ fn faults(tab: BrowserTab, size: (Int, Int)) -> List<Text> {
       "the toolbar reaches the edge",
       is_inside(grown(tab.bounding_box(css(".toolbar")), 4.0), window),
     ),
-    ("labels run together", labels.size == 8 and are_apart(labels, 6.0)),
+    ("labels run together", labels.size == 9 and are_apart(labels, 6.0)),
     ("a label spills", labels.all(label => buttons.any(button => is_inside(label, button)))),
   ]
 
@@ -106,7 +107,7 @@ test "every remnant's tag and toolbar are whole in the small windows" {
 test "the tag and the toolbar are whole in larger windows too" {
   set_time_limit(120s)
   tab = open_crowded(book.remnants[each(0, 19)])
-  width = each(320, 383, 384, 500, 544, 600, 667, 735, 736, 800, 1280)
+  width = each(320, 383, 384, 447, 448, 500, 544, 600, 667, 735, 736, 800, 864, 1280)
   heights: List<Int> = [375, 480, 511, 512, 568, 575, 576, 667, 800]
   sizes = heights
     .map(height => (width, height))
@@ -152,4 +153,27 @@ test "no hint's caption covers cloth, or moves it" {
   for _ in 0..2 { tab.press("h") }
   expect tab.is_visible("The chalk shows the cutting, and the seams of the rug.")
   expect caption_windows.flat_map(size => caption_faults(tab, size)) == []
+}
+
+// The scrap is laid upright, and then sideways, so that the promise asks for the longest turn too.
+test "the promise is whole and covers no cloth, and the toolbar's labels don't touch" {
+  set_time_limit(120s)
+  tab = open_tab("/?remnant=laird")
+  swipe(tab, [(-3.0, 1.0), (-3.0, 3.0)])
+  swipe(tab, [(-2.5, 1.5), (4.5, 1.5)])
+  is_sideways = each(false, true)
+  if is_sideways {
+    for _ in 0..3 { swipe(tab, [(4.5, 1.5)]) }
+    swipe(tab, [(4.5, 1.5), (1.5, 3.5)])
+  }
+
+  tab.press("f")
+  expect tab.texts(css(".caption")) == [
+    "From here it can be made in 4 pieces, for £159."
+      + if is_sideways { " Give the piece three quarter turns." } else { "" },
+  ]
+  for size in caption_windows {
+    expect caption_faults(tab, size) == []
+    expect are_apart(tab.bounding_boxes(css(".toolbar span")), 6.0)
+  }
 }

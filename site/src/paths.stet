@@ -3,6 +3,11 @@ import ./grid { Cell, Edge }
 
 pub fn squares(cells: [Cell]) -> Text { cells.map(cell => "M{cell.x} {cell.y}h1v1h-1z").join("") }
 
+// A small diamond in the middle of each cell.
+pub fn dots(cells: [Cell]) -> Text {
+  cells.map(cell => "M{cell.x} {cell.y}m.5 .35l.15 .15-.15 .15-.15-.15z").join("")
+}
+
 pub fn lines(edges: [Edge]) -> Text {
   edges
     .map(edge => "M{edge.second.x} {edge.second.y}{if edge.is_level() { "h1" } else { "v1" }}")

@@ -1,21 +1,33 @@
 // Draws all that's on the cutting mat, in the table's own coordinates.
 import ./bench { Bench, pile }
 import ./blanket { Blanket }
-import ./chalk { Chalk }
+import ./chalk { Chalk, Ring }
 import ./cloths { Cloth }
 import ./grid { Cell, Edge }
 import ./marks { Marks }
 import ./mat { Mat }
 import ./paths
-import ./piece { Piece }
+import ./piece { Picked, Piece }
 import ./puzzle { Puzzle }
 import ./rug { Inspection }
 import ./survey { Survey }
 import ./tweed { Yardage }
 
-pub view Scene(bench: Bench, cloth: Cloth, found: Inspection, survey: Survey, is_sewn: Bool, shows_seams: Bool) {
+pub view Scene(
+  bench: Bench,
+  cloth: Cloth,
+  found: Inspection,
+  survey: Survey,
+  is_sewn: Bool,
+  shows_seams: Bool,
+) {
   live pieces = pile(bench.work)
-  live chalked: List<Edge> = if is_sewn { [] } else { bench.chalked_cuts() }
+  live chalked: List<Edge> = if is_sewn or bench.guide is not none {
+    []
+  } else {
+    bench.chalked_cuts()
+  }
+
   live traced = paths.lines(bench.traced_lines())
 
   <g class.sewn={is_sewn} class.seamless={is_sewn and not shows_seams}>
@@ -39,6 +51,17 @@ pub view Scene(bench: Bench, cloth: Cloth, found: Inspection, survey: Survey, is
       <rect class="shadow" width={bench.puzzle.side} height={bench.puzzle.side}/>
       <rect class="dashes" width={bench.puzzle.side} height={bench.puzzle.side}/>
     </g>
+
+    // This chalk goes over the frame's line, since that's often just where it has to be cut.
+    if bench.guide is some(guide) {
+      <g class="place"><Ring edges={paths.border(guide.piece.squares())}/></g>
+      <Picked
+        key={guide.piece.cells}
+        cells={guide.piece.cells}
+        work={bench.work}
+        cuts={bench.chalked_cuts()}
+      />
+    }
     <Marks found={found} side={bench.puzzle.side}/>
     if is_sewn {
       <g class="finish">

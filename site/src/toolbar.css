@@ -7,15 +7,16 @@
 @media (width < 46rem), (width < 54rem) and (height < 32rem) {
   .toolbar { flex-wrap: nowrap; gap: 0.25rem }
   .tools { flex: 3.4; min-width: 0 }
-  .actions { flex: 5; gap: 0; min-width: 0 }
+  .actions { flex: 6.2; gap: 0; min-width: 0 }
   .toolbar button { flex: 1; flex-direction: column; gap: 0.15rem; min-width: 0; height: 3.1rem; padding: 0; font-size: 0.68rem; white-space: nowrap }
   .toolbar button :global(svg) { width: 1.2rem; height: 1.2rem }
   .actions button { flex: auto }
 }
 
-/* Eight labels only fit side by side if the longer ones take two lines. */
-@media (width < 24rem) {
-  .tools { flex: 3.3 }
+/* Nine labels only fit side by side if the longer ones take two lines. */
+@media (width < 28rem) {
+  .tools { flex: 3.5 }
   .toolbar button { flex: 1; justify-content: start; padding-top: 0.3rem; line-height: 1; white-space: normal }
+  .actions button { flex: auto }
   .toolbar span { width: min-content }
 }

@@ -1,7 +1,7 @@
 import icons { Icon }
 import ./bench { Bench, Tool }
 
-pub view Toolbar(edit bench: Bench, is_sewn: Bool) {
+pub view Toolbar(edit bench: Bench, is_sewn: Bool, can_guide: Bool) {
   <div class="toolbar">
     <fieldset class="segmented tools" aria-label="Tool" disabled={is_sewn}>
       <ToolButton bench={edit @bench} tool={:cut} icon={icons.scissors} label="Cut"/>
@@ -32,6 +32,12 @@ pub view Toolbar(edit bench: Bench, is_sewn: Bool) {
         label="Start over"
         disabled={@bench.is_untouched()}
         on.click={@bench.start_over()}
+      />
+      <Action
+        icon={icons.footprints}
+        label="From here"
+        disabled={not can_guide}
+        on.click={@bench.guide_from_here()}
       />
       <Action
         icon={icons.lightbulb}

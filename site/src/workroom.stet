@@ -21,6 +21,7 @@ pub view Workroom(remnant: Remnant, number: Int, next: Remnant?, on.browse, chil
   live found = @bench.puzzle.inspect(@bench.work)
   live is_sewn = @found.is_perfect() and not @bench.is_carrying() and not @bench.is_unpicked
   live survey = @bench.survey()
+  live can_guide = @bench.can_guide(@found, @survey)
   live advice = advise(@bench, @found, @survey)
 
   // Until there are enough pieces for a rug, the price is that of one that meets the target.
@@ -109,7 +110,7 @@ pub view Workroom(remnant: Remnant, number: Int, next: Remnant?, on.browse, chil
           <button class="primary small" on.click={sew_up()}>"Sew it up"</button>
         }
       </div>
-      <Toolbar bench={edit @bench} is_sewn={@is_sewn}/>
+      <Toolbar bench={edit @bench} is_sewn={@is_sewn} can_guide={@can_guide}/>
     </main>
   </div>
 }
