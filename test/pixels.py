@@ -109,17 +109,21 @@ def woven(column, row):
         return [0.76 * light + 0.24 * dark for light, dark in zip(weft, shade)]
 
 
-def count_wrong_threads(table, margin):
-    """Looks at every crossing of every cell, but for so many threads along each of its sides."""
-    crossings = [
-        (table.pieces[letter].lay((column + 0.5) / 16, (row + 0.5) / 16), woven(column, row))
-        for (x, y), letter in CELLS.items()
+def crossings(pieces, margin, letters="abc"):
+    """Each crossing's place and color, but for so many threads along each side of its cell."""
+    return [
+        (pieces[letter].lay((column + 0.5) / 16, (row + 0.5) / 16), woven(column, row))
+        for (x, y), letter in CELLS.items() if letter in letters
         for column in range(16 * x + margin, 16 * x + 16 - margin)
         for row in range(16 * y + margin, 16 * y + 16 - margin)
         if woven(column, row)
     ]
-    seen = table.colors([point for point, _ in crossings])
-    return sum(not is_near(color, wanted) for color, (_, wanted) in zip(seen, crossings))
+
+
+def count_wrong_threads(table, margin):
+    woven_here = crossings(table.pieces, margin)
+    seen = table.colors([point for point, _ in woven_here])
+    return sum(not is_near(color, wanted) for color, (_, wanted) in zip(seen, woven_here))
 
 
 def count_wrong_tassels(table):
@@ -227,6 +231,30 @@ def a_cut_is_seen_as_it_is_chalked_traced_and_made(tab):
     expect_lines(table, "the cut", MAT, cut, among)
 
 
+def a_bare_square_faintly_shows_the_threads_of_the_finished_rug(tab):
+    at_home = dict.fromkeys("abc", Placement(0, -9, 0))
+    for quarters, size in enumerate([WIDE, WIDE, WIDE, TALL]):
+        rug = {letter: laid.turned_in_frame(quarters) for letter, laid in SOLVED.items()}
+        needed = crossings(rug, margin=3, letters="bc")
+        points = [point for point, _ in needed]
+        ground = Table(tab, at_home, size).colors(points)
+        seen = Table(tab, {**at_home, "a": rug["a"]}, size).colors(points)
+        wrong = sum(not is_near(color, [0.3 * a + 0.7 * b for a, b in zip(yarn, under)], within=5)
+                    for color, (_, yarn), under in zip(seen, needed, ground))
+        expect(wrong == 0, f"{wrong} crossings are wrong round a patch that's {TURNS[quarters]}")
+
+
+def from_here_is_seen_to_chalk_a_cut_on_the_frames_own_line(tab):
+    # The last patch is still joined to the large piece, and hangs over the top of the frame.
+    table = Table(tab, {**SOLVED, "c": SOLVED["b"]})
+    tab.click(".actions button:nth-last-child(2)")
+    table.settle()
+    piece = level(-1, 2, 6) | level(0, 2, 6) | upright(2, -1, 0) | upright(6, -1, 0)
+    place = ROUND_C | upright(6, 2, 3)
+    expect_lines(table, "chalk", CHALK, piece | place, among=piece | place | LINES | level(0, 0, SIDE))
+    expect_lines(table, "the frame", FRAME, set(), among=level(0, 2, 6))
+
+
 def the_cloth_lies_still_as_a_piece_comes_free(tab):
     table = Table(tab, dict.fromkeys("abc", Placement(0, -9, 0)))
     table.swipe((-9, 2), (-2, 2))
@@ -282,6 +310,8 @@ CHECKS = [
     an_unpicked_rug_shows_its_stitches_until_it_is_sewn_up,
     the_frame_is_chalked_on_the_mat,
     a_cut_is_seen_as_it_is_chalked_traced_and_made,
+    a_bare_square_faintly_shows_the_threads_of_the_finished_rug,
+    from_here_is_seen_to_chalk_a_cut_on_the_frames_own_line,
     the_cloth_lies_still_as_a_piece_comes_free,
     no_cut_mend_undo_or_redo_is_seen_to_move_the_cloth,
     whatever_the_tab_key_reaches_shows_that_it_has_the_focus,
