@@ -197,3 +197,14 @@ test "a stray cut, Undo, a reload and Hint each rub out the chalk and the promis
   expect promise(tab) == if step == "Hint" { "The chalk shows half of the cutting." } else { "" }
   expect span(tab, 0, side: 6) == [if step == "Undo" { -10 } else { 0 }, 0, 8, 6]
 }
+
+test "How to play explains the faint squares, dead ends and From here, and lists its key" {
+  tab = open_tab("/")
+  tab.click("How to play")
+  for words in ["faintly shows", "a dead end", "press From here"] {
+    expect tab.has_text(css(".help"), words)
+  }
+
+  tab.click("Keyboard")
+  expect tab.has_text(css(".help details"), "From here")
+}
