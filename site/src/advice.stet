@@ -3,7 +3,6 @@ import ./bench { Bench }
 import ./dead_end { is_dead_end }
 import ./grid { Turn }
 import ./rug { Inspection }
-import ./sett { Sett }
 import ./survey { Survey }
 
 pub type Tone = plain | overlap | colors | weave | dead_end | good
@@ -21,9 +20,7 @@ pub fn advise(bench: Bench, found: Inspection, survey: Survey) -> Advice {
     }
   }
 
-  fault(found, bench.puzzle.side)
-    else warning(survey, bench.puzzle.sett)
-    else Advice { text: next_step(bench, found) }
+  fault(found, bench.puzzle.side) else warning(survey) else Advice { text: next_step(bench, found) }
 }
 
 fn fault(found: Inspection, side: Int) -> Advice? {
@@ -51,12 +48,12 @@ fn fault(found: Inspection, side: Int) -> Advice? {
 }
 
 // What's wrong with the laid cloth, though no mark shows it.
-fn warning(survey: Survey, sett: Sett) -> Advice? {
+fn warning(survey: Survey) -> Advice? {
   if survey.pattern is none and not survey.laid.is_empty() {
     return Advice { text: "The pieces in the square don’t share one pattern.", tone: :colors }
   }
 
-  if is_dead_end(survey, sett) {
+  if is_dead_end(survey) {
     return Advice {
       text: "It’s a dead end: no rug can be finished around this. Shift the cloth.",
       tone: :dead_end,

@@ -100,7 +100,7 @@ pub fn Bench.can_guide(self, found: Inspection, survey: Survey) -> Bool {
   found.doubled.is_empty()
     and not survey.bare.is_empty()
     and survey.pattern is not none
-    and not is_dead_end(survey, @puzzle.sett)
+    and not is_dead_end(survey)
 }
 
 pub fn Bench.guide_from_here(edit self) {

@@ -1,9 +1,10 @@
-import ./grid { Area, Cell, Placement, Turn }
+import ./grid { Area, Placement, Turn }
 
+// The proof that a rug can be finished short of a dead end rests on this (`Sett.is_legible`). Every
+// other placement and square repeats one of these.
 test "a seam passes just when one square of it would look right" {
-  square = Cell { x: 0, y: 0 }
-  for cloth in Cloth.all {
-    sett = cloth.sett()
+  sett = each(Cloth.all).sett()
+  for square in Area.of_size(sett.repeat(), sett.repeat()).cells() {
     var placements = List<Placement>()
     for turn in Turn.all {
       for shift in Area.of_size(sett.repeat(), sett.repeat()).cells() {

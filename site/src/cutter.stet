@@ -1,6 +1,5 @@
 // A cutter who fills the bare squares by always taking a largest piece of loose cloth that fits.
 import ./grid { Cell, Placement, Turn }
-import ./sett { Sett }
 import ./survey { Survey }
 import ./work { Work }
 
@@ -8,8 +7,8 @@ import ./work { Work }
 pub data Fit { cells: List<Cell>, placement: Placement }
 
 // The pieces, in the order that they're taken. Short of a dead end, they leave no square bare.
-pub fn largest_first(work: Work, survey: Survey, sett: Sett) -> List<Fit> {
-  var fits = all_fits(work, survey, sett), taken = List<Fit>()
+pub fn largest_first(work: Work, survey: Survey) -> List<Fit> {
+  var fits = all_fits(work, survey), taken = List<Fit>()
   while fits.min_by(rank) is some(best) {
     (cells, squares) = (Set.of(best.cells), Set.of(best.squares()))
     taken.push(best)
@@ -27,7 +26,7 @@ fn rank(fit: Fit) -> (Int, Int, Int, Int) {
 
 pub fn Fit.squares(self) -> List<Cell> { @cells.map(cell => @placement.square_of(cell)) }
 
-fn all_fits(work: Work, survey: Survey, sett: Sett) -> List<Fit> {
+fn all_fits(work: Work, survey: Survey) -> List<Fit> {
   pattern = survey.pattern else return []
   var landing = Map<Placement, List<Cell>>()
   for turn in Turn.all {
@@ -40,7 +39,9 @@ fn all_fits(work: Work, survey: Survey, sett: Sett) -> List<Fit> {
 
   var fits = List<Fit>()
   for placement, cells in landing {
-    if sett.judge(pattern, placement) == :perfect { fits.append(parted(cells, placement, work)) }
+    if survey.sett.judge(pattern, placement) == :perfect {
+      fits.append(parted(cells, placement, work))
+    }
   }
 
   fits

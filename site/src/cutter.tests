@@ -37,7 +37,7 @@ test "the cutter always takes a largest piece that fits, and only a dead end lea
     .filter(placement => puzzle.sett.judge(pattern, placement) == :perfect)
 
   var loose = copy survey.loose, bare = copy survey.bare
-  for fit in largest_first(work, survey, puzzle.sett) {
+  for fit in largest_first(work, survey) {
     expect placements.has(fit.placement)
     expect largest_that_fits(work, fit.cells, bare, [fit.placement]) == fit.cells.size
     expect fit.cells.all(cell => loose.has(cell))
@@ -46,5 +46,5 @@ test "the cutter always takes a largest piece that fits, and only a dead end lea
     bare.retain(square => not fit.squares().has(square))
   }
 
-  expect bare.is_empty() == not is_dead_end(survey, puzzle.sett)
+  expect bare.is_empty() == not is_dead_end(survey)
 }

@@ -52,7 +52,7 @@ test "the whole remnant is a dead end, at any turn and step, just when no matchi
     for step in Area.of_size(puzzle.sett.repeat(), puzzle.sett.repeat()).cells() {
       placement = Placement.putting(middle, step.plus(Cell { x: 1, y: 1 }), turn)
       survey = Survey.of(puzzle, puzzle.uncut(placement))
-      expect is_dead_end(survey, puzzle.sett) == not can_be_matched(survey, puzzle.sett, placement)
+      expect is_dead_end(survey) == not can_be_matched(survey, puzzle.sett, placement)
     }
   }
 }
@@ -60,7 +60,7 @@ test "the whole remnant is a dead end, at any turn and step, just when no matchi
 test "so is any cloth that agrees" (which: u8, first: Toss, second: Toss?) {
   puzzle = book.remnants[Int(which) % book.remnants.size].puzzle()
   survey = Survey.of(puzzle, tossed(puzzle, [first, second else first]))
-  expect is_dead_end(survey, puzzle.sett)
+  expect is_dead_end(survey)
     == (survey.pattern is some(pattern) and not can_be_matched(survey, puzzle.sett, pattern))
 }
 

@@ -151,10 +151,18 @@ pub fn Area.has(self, cell: Cell) -> Bool {
 // The cells in reading order.
 pub fn Area.cells(self) -> List<Cell> {
   claim every cell: Cell { result.has(cell) == @has(cell) }
+  claim result.all_distinct(cell => cell)
 
   var cells = List<Cell>()
   for y in @first.y..@last.y + 1 {
-    for x in @first.x..@last.x + 1 { cells.push(Cell { x, y }) }
+    invariant cells.all_distinct(cell => cell) and every cell in cells { cell.y < y }
+
+    for x in @first.x..@last.x + 1 {
+      invariant cells.all_distinct(cell => cell)
+      invariant every cell in cells { cell.y < y or (cell.y == y and cell.x < x) }
+
+      cells.push(Cell { x, y })
+    }
   }
 
   cells

@@ -1,7 +1,7 @@
 // What "From here" chalks: one piece of a plan, and the number of pieces in the whole rug.
 import ./cutter { Fit }
 import ./grid { Area, Cell, Edge, Placement, Turn }
-import ./plan { plan }
+import ./plan { finishes, plan }
 import ./puzzle { Puzzle }
 import ./sett { Sett }
 import ./work { Work }
@@ -14,6 +14,17 @@ pub data Guide {
 
 // Of the pieces that have still to be laid, this takes the largest, and then the nearest to free.
 pub fn Guide.of(puzzle: Puzzle, work: Work) -> Guide? {
+  // The promise is the count of a real rug, and the chalk shows where that rug has one of its
+  // pieces.
+  claim if result is some(guide) {
+    any rug: Work {
+      finishes(rug, work, puzzle)
+        and guide.promised == rug.pieces().size
+        and rug.pieces().has(guide.piece.cells)
+        and rug.lay.get(guide.piece.cells[0]) == guide.piece.placement
+    }
+  }
+
   rug = try plan(puzzle, work)
   pieces = rug.pieces()
   pieces

@@ -75,7 +75,7 @@ fn is_promising(puzzle: Puzzle, work: Work) -> Bool {
   work.patches().all(patch => mat.area.has(patch.square))
     and puzzle.inspect(work).doubled.is_empty()
     and survey.pattern is not none
-    and not is_dead_end(survey, puzzle.sett)
+    and not is_dead_end(survey)
 }
 
 test "the promise is kept wherever a whole remnant is laid over the square" {

@@ -40,7 +40,9 @@ pub view Help(on.close) {
       "advice under the mat says so, and then you have to shift the cloth."
     </p>
     <p>
-      "If you’re stuck, press " <strong>"From here"</strong> ". It finds a way to finish that leaves "
+      "If you’re stuck, press "
+      <strong>"From here"</strong>
+      ". It finds a way to finish that leaves "
       "what’s in the square where it lies, and promises a count and a price, though they may not be "
       "the best. It chalks one piece at a time: cut along any dashes, turn the dotted piece if it "
       "says to, lay it in its outline, and press again. Any other change rubs the chalk out. It’s "

@@ -12,13 +12,12 @@ test "short of a dead end there's a plan, which moves nothing laid and is as goo
   work = slit(tossed(puzzle, [toss]), slits)
   survey = Survey.of(puzzle, work)
   planned = plan(puzzle, work)
-  expect (planned is none) == is_dead_end(survey, puzzle.sett)
+  expect (planned is none) == is_dead_end(survey)
   rug = planned else return
   expect survey.laid.all(patch => rug.patches().has(patch))
     and work.cuts.all(cut => rug.cuts.has(cut))
   laid = Work(Map.of(survey.laid, patch => (patch.cell, patch.placement)), cuts: work.cuts)
-  expect rug.pieces().size
-    <= laid.pieces().size + cutter.largest_first(work, survey, puzzle.sett).size
+  expect rug.pieces().size <= laid.pieces().size + cutter.largest_first(work, survey).size
 }
 
 test "a start on the book's solution, any way round, is finished as well as the book would" (
@@ -40,5 +39,5 @@ test "the book finishes the Long Stair in 3 pieces, where the cutter needs 6 or 
   puzzle = book.remnants[10].puzzle()
   work = as_in_the_book(puzzle, Area.of_size(2, 1).cells(), each(Turn.all))
   expect plan(puzzle, work).map(rug => rug.pieces().size) == 3
-  expect 1 + cutter.largest_first(work, Survey.of(puzzle, work), puzzle.sett).size >= 6
+  expect 1 + cutter.largest_first(work, Survey.of(puzzle, work)).size >= 6
 }

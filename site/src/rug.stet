@@ -50,7 +50,7 @@ pub spec fn is_rug(patches: [Patch], side: Int, sett: Sett) -> Bool {
     and matches_up(patches, sett)
 }
 
-spec fn is_in_frame(square: Cell, side: Int) -> Bool {
+pub spec fn is_in_frame(square: Cell, side: Int) -> Bool {
   0 <= square.x < side and 0 <= square.y < side
 }
 
@@ -66,7 +66,7 @@ spec fn covers_frame(patches: [Patch], side: Int) -> Bool {
   }
 }
 
-spec fn lies_flat(patches: [Patch]) -> Bool {
+pub spec fn lies_flat(patches: [Patch]) -> Bool {
   every a in patches {
     every b in patches { a == b or a.square != b.square }
   }

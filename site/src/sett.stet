@@ -132,7 +132,7 @@ pub spec fn Sett.uncut(self, placement: Placement, square: Cell) -> Look {
 
 // Each cell of a piece shows what the uncut cloth would show where it lies.
 pub proof fn a_piece_shows_the_cloth(sett: Sett, placement: Placement, cell: Cell, square: Cell) {
-  require placement.square_of(cell) == square
+  require placement.puts(cell, square)
   claim sett.look(cell, placement.turn) == sett.uncut(placement, square)
 
   is_sideways = placement.turn is :quarter | :three_quarters
@@ -168,4 +168,38 @@ pub proof fn seams_are_judged_by_the_threads(sett: Sett, a: Placement, b: Placem
       lean: lean(a.turn),
     }
   }
+}
+
+// One square is enough to see whether a seam passes. It's so in each of the mill's cloths, which is
+// tested (cloths.tests).
+pub spec fn Sett.is_legible(self) -> Bool {
+  every a: Placement {
+    every b: Placement {
+      every square: Cell {
+        if @uncut(a, square) == @uncut(b, square) { @judge(a, b) == :perfect }
+      }
+    }
+  }
+}
+
+pub spec fn Sett.can_show(self, cell: Cell, look: Look) -> Bool {
+  any turn: Turn { @look(cell, turn) == look }
+}
+
+pub spec fn Look.turns_into(self, other: Look) -> Bool {
+  quarter = @turned_a_quarter()
+  half = quarter.turned_a_quarter()
+  other == self or other == quarter or other == half or other == half.turned_a_quarter()
+}
+
+// Whichever way a cell lies, turning it from there shows all that it can show.
+pub proof fn turning_shows_the_same_looks(sett: Sett, cell: Cell, turn: Turn) {
+  claim every look: Look {
+    sett.can_show(cell, look) == sett.look(cell, turn).turns_into(look)
+  }
+
+  prove sett.look(cell, :quarter) == sett.look(cell, :upright).turned_a_quarter()
+  prove sett.look(cell, :half) == sett.look(cell, :quarter).turned_a_quarter()
+  prove sett.look(cell, :three_quarters) == sett.look(cell, :half).turned_a_quarter()
+  prove sett.look(cell, :upright) == sett.look(cell, :three_quarters).turned_a_quarter()
 }

@@ -8,7 +8,7 @@ import ./work { Patch }
 // its cells, however far, and it's just what every other cell shows.
 pub proof fn a_rug_is_unbroken(patches: [Patch], side: Int, sett: Sett, a: Patch, b: Patch) {
   require is_rug(patches, side, sett) and patches.has(a) and patches.has(b)
-  require b.placement.square_of(b.cell) == b.square
+  require b.placement.puts(b.cell, b.square)
   claim sett.look(b.cell, b.placement.turn) == sett.uncut(a.placement, b.square)
 
   if patches.first_where(patch => patch.square == Cell { x: 0, y: 0 }) is some(corner) {
