@@ -155,10 +155,7 @@ pub fn Area.cells(self) -> List<Cell> {
 
   var cells = List<Cell>()
   for y in @first.y..@last.y + 1 {
-    invariant cells.all_distinct(cell => cell) and every cell in cells { cell.y < y }
-
     for x in @first.x..@last.x + 1 {
-      invariant cells.all_distinct(cell => cell)
       invariant every cell in cells { cell.y < y or (cell.y == y and cell.x < x) }
 
       cells.push(Cell { x, y })

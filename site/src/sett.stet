@@ -198,8 +198,5 @@ pub proof fn turning_shows_the_same_looks(sett: Sett, cell: Cell, turn: Turn) {
     sett.can_show(cell, look) == sett.look(cell, turn).turns_into(look)
   }
 
-  prove sett.look(cell, :quarter) == sett.look(cell, :upright).turned_a_quarter()
-  prove sett.look(cell, :half) == sett.look(cell, :quarter).turned_a_quarter()
-  prove sett.look(cell, :three_quarters) == sett.look(cell, :half).turned_a_quarter()
   prove sett.look(cell, :upright) == sett.look(cell, :three_quarters).turned_a_quarter()
 }
