@@ -122,6 +122,26 @@ test "the promise is kept from a start on the book's solution" (
   expect_a_kept_promise(puzzle, slit(as_in_the_book(puzzle, [cell], turn), slits), seed)
 }
 
+test "asking again partway through a piece never raises the count" (
+  which: u8,
+  toss: Toss,
+  cuts: u8,
+  turns: Turn,
+) {
+  set_time_limit(120s)
+  puzzle = book.remnants[Int(which) % book.remnants.size].puzzle()
+  work = tossed(puzzle, [toss])
+  if not is_promising(puzzle, work) { return }
+  var bench = Bench(puzzle, saved: work)
+  bench.guide_from_here()
+  first = copy bench.guide else panic("nothing is chalked")
+  for cut in first.cuts[..min(Int(cuts), first.cuts.size)] { snip(edit bench, cut) }
+  for _ in 0..Int(turns) { bench.turn() }
+  if Survey.of(puzzle, bench.work).laid != Survey.of(puzzle, work).laid { return }
+  bench.guide_from_here()
+  expect bench.guide is some(second) and second.promised <= first.promised
+}
+
 // The Darn's body is in the frame, with a slit at its top, and the patch hangs from 5, 2 to 7, 4.
 fn chalked_darn() -> Bench {
   var bench = Bench(book.remnants[0].puzzle())

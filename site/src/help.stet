@@ -36,13 +36,13 @@ pub view Help(on.close) {
     <p>
       "Cloth that lies in the square sets the pattern, even if its piece hangs over the edge. While "
       "it all shares one pattern, each bare square faintly shows the checks and the weave that it "
-      "needs. Some ways of laying it are a dead end, which no cutting of the rest could finish. The "
-      "advice under the mat says so, and then you have to shift the cloth."
+      "needs. The advice under the mat tells you if it doesn’t, or if it’s a dead end, which no "
+      "cutting of the rest could finish. Then you have to shift the cloth."
     </p>
     <p>
       "If you’re stuck, press "
       <strong>"From here"</strong>
-      ". It finds a way to finish that leaves "
+      " or F. It finds a way to finish that leaves "
       "what’s in the square where it lies, and promises a count and a price, though they may not be "
       "the best. It chalks one piece at a time: cut along any dashes, turn the dotted piece if it "
       "says to, lay it in its outline, and press again. Any other change rubs the chalk out. It’s "

@@ -3,7 +3,7 @@ import json
 import test_tabs { BoundingBox, BrowserTab, css, open_blank_tab, open_tab, wait }
 import ./book { Remnant }
 import ./grid { Cell, Edge }
-import ./helpers { swipe }
+import ./helpers { advice, frame_the_body, swipe }
 import ./ledger { Ledger }
 
 with test_tabs
@@ -107,7 +107,7 @@ test "every remnant's tag and toolbar are whole in the small windows" {
 test "the tag and the toolbar are whole in larger windows too" {
   set_time_limit(120s)
   tab = open_crowded(book.remnants[each(0, 19)])
-  width = each(320, 383, 384, 447, 448, 500, 544, 600, 667, 735, 736, 800, 864, 1280)
+  width = each(320, 383, 384, 447, 448, 500, 544, 600, 667, 735, 736, 800, 864, 928, 1280)
   heights: List<Int> = [375, 480, 511, 512, 568, 575, 576, 667, 800]
   sizes = heights
     .map(height => (width, height))
@@ -176,4 +176,17 @@ test "the promise is whole and covers no cloth, and the toolbar's labels don't t
     expect caption_faults(tab, size) == []
     expect are_apart(tab.bounding_boxes(css(".toolbar span")), 6.0)
   }
+}
+
+test "the mat keeps its size when the advice tells of a dead end" {
+  set_time_limit(120s)
+  tab = open_tab("/?remnant=peat")
+  tab.click("Move")
+  frame_the_body(tab)
+  (width, height) = each(small_windows + [(640, 375)])
+  tab.resize(width, height)
+  mat = tab.bounding_box(css(".mat"))
+  expect advice(tab).contains("dead end")
+  tab.click("Undo")
+  expect not advice(tab).contains("dead end") and tab.bounding_box(css(".mat")) == mat
 }

@@ -4,7 +4,7 @@
 .tools button { min-width: 6.5rem }
 .tools button[aria-pressed="true"] { background: var(--primary); color: var(--primary-foreground) }
 
-@media (width < 46rem), (width < 54rem) and (height < 32rem) {
+@media (width < 46rem), (width < 58rem) and (height < 32rem) {
   .toolbar { flex-wrap: nowrap; gap: 0.25rem }
   .tools { flex: 3.4; min-width: 0 }
   .actions { flex: 6.2; gap: 0; min-width: 0 }
