@@ -210,7 +210,8 @@ test "the chalk stays just while it's followed" (steps: List<Step>) {
     }
 
     stays = match step {
-      :cut_on_chalk | :carry_and_give_up | :carry_and_put_back => true
+      :carry_and_give_up | :carry_and_put_back => true
+      :cut_on_chalk => before.lay[patch] == Placement {} or bench.work == before
       :move_patch | :turn_patch => before.pieces().size == 2
       :mend_chalk | :redo => bench.work == before
       else => false
@@ -219,6 +220,16 @@ test "the chalk stays just while it's followed" (steps: List<Step>) {
     expect bench.guide == if stays { guide } else { none }
     if not stays { return }
   }
+}
+
+test "a cut where the chalk used to be rubs it out, if the piece now lies across that line" {
+  var bench = chalked_darn()
+  swipe(edit bench, (5.0, 2.0), (5.0, 4.0))
+  swipe(edit bench, (5.5, 2.5), (5.5, 2.5))
+  expect bench.guide is not none
+  bench.choose_tool(:cut)
+  swipe(edit bench, (5.0, 3.0), (5.0, 4.0))
+  expect bench.guide is none
 }
 
 test "Redo rubs the chalk out, even if it makes a chalked cut" {
