@@ -54,6 +54,16 @@ pub table Turn.opposite(self) -> Turn {
   :three_quarters => :quarter
 }
 
+// This turn, and then another.
+pub fn Turn.plus(self, more: Turn) -> Turn {
+  match more {
+    :upright => self
+    :quarter => @next()
+    :half => @next().next()
+    :three_quarters => @next().next().next()
+  }
+}
+
 pub fn Turn.apply(self, cell: Cell) -> Cell {
   match self {
     :upright => cell
@@ -99,6 +109,12 @@ pub fn Placement.cell_at(self, square: Cell) -> Cell {
   claim @square_of(result) == square
 
   @turn.opposite().apply(square.minus(@shift))
+}
+
+// How a piece lies once it's been turned and slid again. The motion takes each square of the table
+// to another, as a placement takes a cell to a square.
+pub fn Placement.moved_by(self, motion: Placement) -> Placement {
+  Placement { turn: @turn.plus(motion.turn), shift: motion.square_of(@shift) }
 }
 
 // This is positive if the way from a to b to c bends clockwise. A mirror image changes its sign.

@@ -33,13 +33,25 @@ pub fn Mat.lay(self, edit work: Work, cell: Cell, square: Cell, turn: Turn) {
   claim work.has_the_cloth_of(old work) and identical(work.cuts, old work.cuts)
 
   wanted = Placement.putting(cell, square, turn)
-  covered = Area.around(work.piece_with(cell).map(other => wanted.square_of(other)))
-  nudge = Cell {
+  nudge = @nudge_for(work.piece_with(cell).map(other => wanted.square_of(other)))
+  work.move(cell, Placement.putting(cell, square.plus(nudge), turn))
+}
+
+// The motion that's nearest to the one wanted, and leaves what's on these squares on the mat. One
+// piece always fits, but several may be too long to lie across it, and then there's none.
+pub fn Mat.nearest_motion(self, squares: [Cell], wanted: Placement) -> Placement? {
+  nudge = @nudge_for(squares.map(square => wanted.square_of(square)))
+  motion = Placement { ..wanted, shift: wanted.shift.plus(nudge) }
+  if squares.all(square => @area.has(motion.square_of(square))) { motion } else { none }
+}
+
+// The least slide that brings these squares onto the mat, if they fit.
+fn Mat.nudge_for(self, squares: [Cell]) -> Cell {
+  covered = Area.around(squares)
+  Cell {
     x: max(@area.first.x - covered.first.x, 0) + min(@area.last.x - covered.last.x, 0),
     y: max(@area.first.y - covered.first.y, 0) + min(@area.last.y - covered.last.y, 0),
   }
-
-  work.move(cell, Placement.putting(cell, square.plus(nudge), turn))
 }
 
 pub spec fn Mat.holds_the_frame(self, side: Int) -> Bool {

@@ -1,5 +1,5 @@
 // The cloth on the table: where each cell lies, and where it has been cut.
-import ./grid { Cell, Edge, Placement }
+import ./grid { Area, Cell, Edge, Placement }
 
 // Each sound cell is a key of `lay`, so it lies in just one place. The cuts are in the cloth's own
 // coordinates, and travel with it.
@@ -192,6 +192,23 @@ pub fn Work.move(edit self, held: Cell, placement: Placement) {
 
     @lay[cell] = placement
   }
+}
+
+// All of the cells of each piece that has any in this area of the table.
+pub fn Work.reaching_into(self, area: Area) -> List<Cell> {
+  @pieces().filter(piece => piece.any(cell => area.has(@square_of(cell)))).flat_map(piece => piece)
+}
+
+// Turns and slides some whole pieces as one.
+pub fn Work.shift(edit self, cells: [Cell], motion: Placement) {
+  @lay = Map.of_pairs(
+    @lay.map(
+      (cell, placement) => (
+        cell,
+        if cells.has(cell) { placement.moved_by(motion) } else { placement },
+      )
+    )
+  )
 }
 
 // Whether these two cells lie as they were woven, one on each side of a line of the table.

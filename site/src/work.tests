@@ -68,6 +68,28 @@ test "a cut is mended only while its two sides lie as they were woven" {
   expect sizes(work) == [2]
 }
 
+test "a piece reaches into an area by any one cell, wherever the rest of it lies" {
+  var work = uncut("xxx.xx.x")
+  work.move(at(7, 0), Placement.putting(at(7, 0), at(3, 1), :half))
+  expect Set.of(work.reaching_into(Area { first: at(2, 0), last: at(3, 1) }))
+    == Set.of([at(0, 0), at(1, 0), at(2, 0), at(7, 0)])
+  expect work.reaching_into(Area { first: at(6, 0), last: at(9, 9) }) == []
+}
+
+test "pieces that lie different ways round are shifted as one" {
+  var work = uncut("xx.xx.x")
+  work.move(at(3, 0), Placement.putting(at(3, 0), at(0, 2), :quarter))
+  work.shift([at(0, 0), at(1, 0), at(3, 0), at(4, 0)], Placement {
+    turn: :quarter,
+    shift: at(5, 5),
+  })
+
+  expect work.patches().map(patch => patch.square)
+    == [at(5, 5), at(5, 6), at(3, 5), at(2, 5), at(6, 0)]
+  expect work.patches().map(patch => patch.placement.turn)
+    == [:quarter, :quarter, :half, :half, :upright]
+}
+
 type Small = Int where 0 <= it <= 3
 type Step = cut(Small, Small, Bool) | mend(Small, Small, Bool) | move(u8, Turn, Small, Small)
 
