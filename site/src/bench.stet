@@ -8,6 +8,7 @@ import ./mat { Mat }
 import ./point { Point }
 import ./puzzle { Puzzle }
 import ./rug { Inspection }
+import ./shift { Shift }
 import ./stroke { Stroke }
 import ./survey { Survey }
 import ./work { Work }
@@ -17,12 +18,15 @@ pub type Tool = cut | move | mend
 // A press on a piece that strays no farther than this is a tap.
 const tap_distance = 0.25
 
-// A piece is carried by one of its cells, which started on the square `from`.
-data Carry { cell: Cell, from: Cell, pressed: Point, is_tap: Bool = true, before: Work }
+// A piece is carried by one of its cells.
+data Carry { cell: Cell, pressed: Point, is_tap: Bool = true, before: Work }
 
-fn Carry.aim(self, pointer: Point) -> Cell { @from.plus(pointer.minus(@pressed).nearest_corner()) }
+// Where the pointer has taken the square on which it was pressed.
+fn dragged_square(pressed: Point, pointer: Point) -> Cell {
+  pressed.square().plus(pointer.minus(pressed).nearest_corner())
+}
 
-type Gesture = idle | tracing(Stroke) | carrying(Carry)
+type Gesture = idle | tracing(Stroke) | carrying(Carry) | shifting(Shift, pressed: Point)
 
 pub type Bench {
   pub readonly puzzle: Puzzle,
@@ -41,6 +45,7 @@ pub type Bench {
 
   // So it is in the work that an interrupted drag goes back to.
   claim if @gesture is :carrying(carry) { carry.before.has_the_cloth_of(@puzzle.solution) }
+  claim if @gesture is :shifting(shift, _) { shift.before.has_the_cloth_of(@puzzle.solution) }
 
   // There's only ever one kind of chalk on the table.
   claim @guide is none or @hint == :unasked
@@ -61,22 +66,38 @@ pub fn Bench.new(take puzzle: Puzzle, take saved: Work? = none) -> Bench {
 }
 
 pub fn Bench.is_idle(self) -> Bool { @gesture is :idle }
-pub fn Bench.is_carrying(self) -> Bool { @gesture is :carrying(_) }
+pub fn Bench.is_carrying(self) -> Bool { @gesture is :carrying(_) | :shifting(_, _) }
+pub fn Bench.is_shifting(self) -> Bool { @gesture is :shifting(_, _) }
 
 // The work as it stands, leaving out a move that hasn't been finished.
 pub fn Bench.settled_work(self) -> Work {
   claim result.has_the_cloth_of(@puzzle.solution)
 
-  if @gesture is :carrying(carry) { carry.before } else { @work }
+  match @gesture {
+    :idle | :tracing(_) => @work
+    :carrying(carry) => carry.before
+    :shifting(shift, _) => shift.before
+  }
 }
 
-pub fn Bench.survey(self) -> Survey {
-  carried: List<Cell> = if @gesture is :carrying(carry) { @work.piece_with(carry.cell) } else { [] }
-  Survey.of(@puzzle, @work, carried: carried)
+fn Bench.carried(self) -> List<Cell> {
+  match @gesture {
+    :idle | :tracing(_) => []
+    :carrying(carry) => @work.piece_with(carry.cell)
+    :shifting(shift, _) => shift.cells
+  }
 }
+
+pub fn Bench.survey(self) -> Survey { Survey.of(@puzzle, @work, carried: @carried()) }
 
 pub fn Bench.is_untouched(self) -> Bool { @work == @puzzle.uncut(@mat.home) }
-pub fn Bench.can_turn(self) -> Bool { @tool == :move and @chosen is not none }
+pub fn Bench.can_turn(self) -> Bool { @is_shifting() or (@tool == :move and @chosen is not none) }
+
+// Whether Turn would turn this piece.
+pub fn Bench.would_turn(self, piece: [Cell]) -> Bool {
+  if @gesture is :shifting(shift, _) { return shift.cells.has(piece[0]) }
+  @can_turn() and piece.any(cell => cell == @chosen)
+}
 
 // The lines that would be cut or mended if the player let go now.
 pub fn Bench.traced_lines(self) -> List<Edge> {
@@ -154,8 +175,11 @@ pub fn Bench.press(edit self, point: Point) {
   }
 
   @chosen = @top_cell(point.square())
-  cell = @chosen else return
-  @gesture = :carrying(Carry { cell, from: point.square(), pressed: point, before: @work })
+  if @chosen is some(cell) {
+    @gesture = :carrying(Carry { cell, pressed: point, before: @work })
+  } else if Shift.start(@work, @puzzle.side, point.square()) is some(shift) {
+    @gesture = :shifting(shift, pressed: point)
+  }
 }
 
 // Whether a drag to this point could change anything. Most of a pointer's moves stay within one
@@ -164,7 +188,9 @@ pub fn Bench.would_follow(self, point: Point) -> Bool {
   match @gesture {
     :idle => false
     :tracing(stroke) => stroke.would_follow(point)
-    :carrying(carry) => carry.is_tap or carry.aim(point) != @work.square_of(carry.cell)
+    :carrying(carry) =>
+      carry.is_tap or dragged_square(carry.pressed, point) != @work.square_of(carry.cell)
+    :shifting(shift, pressed) => dragged_square(pressed, point) != shift.held()
   }
 }
 
@@ -174,7 +200,13 @@ pub fn Bench.drag(edit self, point: Point) {
   if edit @gesture is :tracing(stroke) { stroke.follow(point.kept_in(@mat.area)) }
   if edit @gesture is :carrying(carry) {
     if point.minus(carry.pressed).reach() > tap_distance { carry.is_tap = false }
-    @mat.lay(edit @work, carry.cell, carry.aim(point), @work.lay[carry.cell].turn)
+    square = dragged_square(carry.pressed, point)
+    @mat.lay(edit @work, carry.cell, square, @work.lay[carry.cell].turn)
+  }
+
+  if edit @gesture is :shifting(shift, pressed) {
+    shift.slide_to(dragged_square(pressed, point), @mat)
+    @work = shift.work()
   }
 }
 
@@ -187,6 +219,7 @@ pub fn Bench.release(edit self, taps: Bool = true) {
       if taps and carry.is_tap { @turn_about(carry.cell) }
       @remember(carry.before)
     }
+    :shifting(shift, _) => @remember(shift.before)
   }
 }
 
@@ -194,7 +227,8 @@ pub fn Bench.release(edit self, taps: Bool = true) {
 pub fn Bench.cancel(edit self) {
   claim @is_idle() and identical(@work, old @settled_work())
 
-  if replace(edit @gesture, :idle) is :carrying(carry) { @work = carry.before }
+  if @is_carrying() { @work = @settled_work() }
+  @gesture = :idle
 }
 
 fn Bench.finish_stroke(edit self, stroke: Stroke) {
@@ -231,9 +265,16 @@ fn smallest_new_piece(before: Work, after: Work) -> List<Cell>? {
   pile(after).last_where(piece => piece.size < before.piece_with(piece[0]).size)
 }
 
-// Gives the chosen piece a quarter turn, whether it's lying on the table or being carried.
+// Gives the chosen piece a quarter turn, whether it's lying on the table or being carried. In a
+// shift, it turns all of the carried pieces together.
 pub fn Bench.turn(edit self) {
   claim if old @is_carrying() { identical(@settled_work(), old @settled_work()) }
+
+  if edit @gesture is :shifting(shift, _) {
+    shift.turn(@mat)
+    @work = shift.work()
+    return
+  }
 
   cell = @chosen else return
   if not @can_turn() { return }

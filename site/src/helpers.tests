@@ -50,14 +50,14 @@ pub fn takings(tab: BrowserTab) -> Text {
   totals
 }
 
-// The top strip goes along the top of the frame. The patch lies clear of it, one square out of
-// step.
-pub fn lay_the_strip_and_patch(tab: BrowserTab) {
+// The top strip goes along the top of the frame. The patch lies clear of it, and by default is one
+// square out of step.
+pub fn lay_the_strip_and_patch(tab: BrowserTab, patch_x: F64 = 2.5) {
   cut_the_corner(tab)
   tab.click("Cut")
   swipe(tab, [(-9.0, 1.0), (-4.0, 1.0)])
   frame_the_body(tab)
-  swipe(tab, [(-3.5, 2.5), (2.5, 2.5)])
+  swipe(tab, [(-3.5, 2.5), (patch_x, 2.5)])
 }
 
 // How many bare squares show the pattern that they need.
@@ -106,6 +106,12 @@ pub fn as_in_the_book(puzzle: Puzzle, cells: [Cell], turn: Turn) -> Work {
   }
 
   Work(lay)
+}
+
+pub fn promise(tab: BrowserTab) -> Text { tab.texts(css(".caption")).join("") }
+
+pub fn press_all(tab: BrowserTab, keys: Str) {
+  for key in keys.words() { tab.press(key) }
 }
 
 pub fn tool(tab: BrowserTab) -> List<Text> { tab.texts(css(".tools [aria-pressed=true]")) }

@@ -44,7 +44,7 @@ pub view Scene(
         work={bench.work}
         cloth={cloth}
         chalked={@chalked}
-        is_chosen={bench.can_turn() and not is_sewn and cells.any(cell => cell == bench.chosen)}
+        is_chosen={not is_sewn and bench.would_turn(cells)}
       />
     }
     <g class="frame-line">

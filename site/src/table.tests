@@ -1,11 +1,7 @@
 import test_tabs { BrowserTab, css, open_tab }
-import ./helpers { figures, finish_the_darn, span }
+import ./helpers { figures, finish_the_darn, press_all, span }
 
 with test_tabs
-
-fn press_all(tab: BrowserTab, keys: Str) {
-  for key in keys.words() { tab.press(key) }
-}
 
 // The cursor starts at the remnant's top left corner, and this takes it to the spare corner's.
 const to_the_corner = "right right right right right down down"

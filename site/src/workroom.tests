@@ -1,12 +1,11 @@
 // "From here", as it's seen on the page.
 import test_tabs { BrowserTab, css, open_tab, wait }
 import ./grid { Area, Cell, Turn }
-import ./helpers { advice, figures, lay_the_strip_and_patch, patterned, span, swipe, tool }
+import ./helpers { advice, figures, lay_the_strip_and_patch, patterned, promise, span, swipe, tool }
 import ./point { Point }
 
 with test_tabs
 
-fn promise(tab: BrowserTab) -> Text { tab.texts(css(".caption")).join("") }
 fn tag(tab: BrowserTab) -> List<Text> { tab.texts(css(".ticket .price")) }
 
 fn path(tab: BrowserTab, selector: Str) -> Text {
