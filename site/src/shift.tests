@@ -1,8 +1,11 @@
 import test_tabs { BrowserTab, css, open_tab }
+import ./bench { Bench }
+import ./book
 import ./helpers {
-  advice, cut_the_corner, figures, frame_the_body, lay_the_strip_and_patch, patterned, press_all,
-  promise, span, swipe,
+  Toss, slit, tossed, advice, cut_the_corner, figures, frame_the_body, lay_the_strip_and_patch,
+  patterned, press_all, promise, span, swipe,
 }
+import ./point { Point }
 
 fn spans(tab: BrowserTab, side: Int = 5) -> List<List<Int>> {
   List.filled_by(tab.count(css(".piece")), piece => span(tab, piece, side: side))
@@ -126,4 +129,109 @@ test "only a shift that changes the cloth rubs out the chalk, and the keys can m
   press_all(tab, "right ".repeat(11) + "down space left space")
   expect spans(tab, side: 6) == [[-1, 0, 8, 6]] and advice(tab) == "8 squares are still bare."
   expect tab.count(css(".chalk")) == 0 and promise(tab) == ""
+}
+
+// A plain model, which knows the carried cloth only by its squares, and moves it a square at a
+// time.
+data Bundle { squares: List<Cell>, held: Cell, turns: Int = 0 }
+
+fn Bundle.slide(edit self, way: Cell) {
+  @squares = @squares.map(square => square.plus(way))
+  @held = @held.plus(way)
+}
+
+fn Bundle.push_onto(edit self, mat: Area) {
+  while @squares.any(square => square.x < mat.first.x) { @slide(Cell { x: 1, y: 0 }) }
+  while @squares.any(square => square.x > mat.last.x) { @slide(Cell { x: -1, y: 0 }) }
+  while @squares.any(square => square.y < mat.first.y) { @slide(Cell { x: 0, y: 1 }) }
+  while @squares.any(square => square.y > mat.last.y) { @slide(Cell { x: 0, y: -1 }) }
+}
+
+fn Bundle.turn(edit self, mat: Area) {
+  squares = @squares.map(square => Cell {
+    x: @held.x - (square.y - @held.y),
+    y: @held.y + square.x - @held.x,
+  })
+
+  var turned = Bundle { squares, held: @held, turns: @turns + 1 }
+  turned.push_onto(mat)
+  if turned.squares.all(square => mat.has(square)) { self = turned }
+}
+
+type Move = go(i8, i8) | turn
+
+test "a shift does what a plain model does, from any pile of scraps" (
+  which: u8,
+  tosses: (Toss, Toss?, Toss?),
+  slits: List<u8>,
+  start: u8,
+  moves: List<Move>,
+) {
+  set_time_limit(120s)
+  puzzle = book.remnants[Int(which) % book.remnants.size].puzzle()
+  mat = Mat.for_puzzle(puzzle)
+  var before =
+    slit(tossed(puzzle, [tosses.0, tosses.1 else tosses.0, tosses.2 else tosses.0]), slits)
+  for piece in before.pieces() {
+    mat.lay(edit before, piece[0], before.square_of(piece[0]), before.lay[piece[0]].turn)
+  }
+
+  frame = Area.of_size(puzzle.side, puzzle.side)
+  bare = frame.cells().filter(square => before.patches().all(patch => patch.square != square))
+  if bare.is_empty() { return }
+  carried = puzzle.cells()
+    .filter(cell => before.piece_with(cell).any(other => frame.has(before.square_of(other))))
+  var model = Bundle {
+    squares: carried.map(cell => before.square_of(cell)),
+    held: bare[Int(start) % bare.size],
+  }
+
+  var bench = Bench(puzzle, saved: before)
+  bench.choose_tool(:move)
+  bench.press(Point.middle_of(model.held))
+  for move in moves {
+    if move is :go(x, y) {
+      square = Cell { x: Int(x) / 8, y: Int(y) / 8 }
+      if bench.would_follow(Point.middle_of(square)) { bench.drag(Point.middle_of(square)) }
+      model.slide(square.minus(model.held))
+      model.push_onto(mat.area)
+    } else {
+      bench.turn()
+      model.turn(mat.area)
+    }
+
+    expect carried.map(cell => bench.work.square_of(cell)) == model.squares
+    expect bench.survey().laid.is_empty() and bench.settled_work() == before
+  }
+
+  bench.release()
+  expect bench.work.cuts == before.cuts and not bench.can_turn()
+  for cell, was in before.lay {
+    expect if carried.has(cell) {
+      Int(bench.work.lay[cell].turn) == (Int(was.turn) + model.turns) % 4
+    } else {
+      bench.work.lay[cell] == was
+    }
+  }
+
+  expect bench.history.can_undo() == (bench.work != before)
+  bench.undo()
+  expect bench.work == before and not bench.history.can_undo()
+}
+
+// The Darn's mat is 7 squares deep, from -1 to 5, and ends at 6 on the right.
+test "pieces stop together at the mat's edge, and aren't turned if they're too long for it"
+    with test_tabs {
+  tab = open_tab("/")
+  cut_the_corner(tab)
+  swipe(tab, [(-8.5, 0.5), (-3.5, 0.5)])
+  swipe(tab, [(-3.5, 2.5), (4.5, 2.5)])
+  expect spans(tab) == [[-4, 0, 5, 5], [4, 2, 2, 2]]
+  hold(tab, 2.5, 2.5)
+  tab.press("r")
+  expect spans(tab) == [[-4, 0, 5, 5], [4, 2, 2, 2]]
+  tab.point_at(css("#table"), 6.5, 5.5)
+  tab.pointer_up()
+  tab.reload()
+  expect spans(tab) == [[-3, 1, 5, 5], [5, 3, 2, 2]]
 }
