@@ -127,9 +127,7 @@ pub fn Bench.can_guide(self, found: Inspection, survey: Survey) -> Bool {
 pub fn Bench.guide_from_here(edit self) {
   claim identical(@settled_work(), old @settled_work()) and identical(@history, old @history)
 
-  if not @can_guide(@puzzle.inspect(@work), @survey()) { return }
-
-  // A piece that was being carried goes back to where it lay, which may spoil things.
+  // Cloth that was being carried goes back to where it lay, and it's judged there.
   @cancel()
   if not @can_guide(@puzzle.inspect(@work), @survey()) { return }
   guide = Guide.of(@puzzle, @work) else panic("there's no plan, though it isn't a dead end")

@@ -261,3 +261,13 @@ test "asking in the middle of a drag gives it up, and plans from where the cloth
   bench.guide_from_here()
   expect bench.guide is none and bench.hint == :layout
 }
+
+test "so it does when the only laid piece is the one that's being carried" {
+  var bench = chalked_darn()
+  bench.show_hint(:layout)
+  before = copy bench.work
+  bench.press(Point { x: 0.5, y: 0.5 })
+  bench.drag(Point { x: -1.5, y: 0.5 })
+  bench.guide_from_here()
+  expect bench.is_idle() and bench.work == before and bench.guide?.promised == 2
+}

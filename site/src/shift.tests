@@ -111,6 +111,17 @@ test "carried pieces aren't laid, and a shift that's given up leaves no trace" w
   expect spans(tab) == [laid_out[0], laid_out[1], [-4, 2, 2, 2]]
 }
 
+test "F gives a shift up, and plans from where the cloth lay" with test_tabs {
+  tab = with_the_strip_and_patch()
+  hold(tab, 2.5, 1.5)
+  tab.point_at(css("#table"), 2.5, 2.5)
+  expect tab.is_disabled("From here")
+  tab.press("f")
+  tab.pointer_up()
+  expect spans(tab) == laid_out
+  expect promise(tab) == "From here it can be made in 3 pieces, for £57."
+}
+
 test "only a shift that changes the cloth rubs out the chalk, and the keys can make one"
     with test_tabs {
   tab = open_tab("/?remnant=friend")
