@@ -99,6 +99,32 @@ test "R turns the carried pieces together, about the square that's held" with te
   expect promise(tab).starts_with("From here it can be made in 3 pieces, for £57.")
 }
 
+test "so does Turn, once for each press, whatever holds the cloth" with test_tabs {
+  tab = with_the_strip_and_patch()
+  match each("a finger", "the keys", "the mouse") {
+    "a finger" => {
+      tab.finger_down(css("#table"), 2.5, 1.5)
+      tab.finger_down("Turn", 10.0, 10.0, finger: 2)
+      tab.finger_up(finger: 2)
+      tab.finger_move(css("#table"), 3.5, 2.5)
+      tab.finger_up()
+    }
+    "the keys" => {
+      press_all(tab, "right ".repeat(11) + "down space")
+      if each(false, true) { tab.tap("Turn") } else { tab.click("Turn") }
+      press_all(tab, "right down space")
+    }
+    else => {
+      hold(tab, 2.5, 1.5)
+      tab.press_in("Turn", "enter")
+      tab.point_at(css("#table"), 3.5, 2.5)
+      tab.pointer_up()
+    }
+  }
+
+  expect spans(tab) == [laid_out[0], [4, 0, 1, 5], [1, 1, 2, 2]] and patterned(tab) == 16
+}
+
 test "carried pieces aren't laid, and a shift that's given up leaves no trace" with test_tabs {
   tab = with_the_strip_and_patch()
   hold(tab, 2.5, 1.5)

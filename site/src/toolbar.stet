@@ -2,6 +2,19 @@ import icons { Icon }
 import ./bench { Bench, Tool }
 
 pub view Toolbar(edit bench: Bench, is_sewn: Bool, can_guide: Bool) {
+  // In a shift, Turn acts as soon as it's pressed, and not at the click that may follow. A second
+  // finger makes no click, and taking the focus would give up a drag that the keyboard holds.
+  fn press_turn(event: PointerEvent) {
+    if not @bench.is_shifting() or event.button != 0 { return }
+    event.prevent_default()
+    @bench.turn()
+  }
+
+  fn click_turn(event: PointerEvent) {
+    is_by_key = event.click_count == 0
+    if is_by_key or not @bench.is_shifting() { @bench.turn() }
+  }
+
   <div class="toolbar">
     <fieldset class="segmented tools" aria-label="Tool" disabled={is_sewn}>
       <ToolButton bench={edit @bench} tool={:cut} icon={icons.scissors} label="Cut"/>
@@ -13,7 +26,8 @@ pub view Toolbar(edit bench: Bench, is_sewn: Bool, can_guide: Bool) {
         icon={icons.rotate_cw}
         label="Turn"
         disabled={is_sewn or not @bench.can_turn()}
-        on.click={@bench.turn()}
+        on.pointerdown={press_turn(event)}
+        on.click={click_turn(event)}
       />
       <Action
         icon={icons.undo_2}
