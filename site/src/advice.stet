@@ -55,7 +55,7 @@ fn warning(survey: Survey) -> Advice? {
 
   if is_dead_end(survey) {
     return Advice {
-      text: "It’s a dead end: no rug can be finished around this. Shift the cloth.",
+      text: "It’s a dead end. With Move, drag a bare square to shift the cloth.",
       tone: :dead_end,
     }
   }

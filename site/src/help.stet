@@ -40,6 +40,11 @@ pub view Help(on.close) {
       "cutting of the rest could finish. Then you have to shift the cloth."
     </p>
     <p>
+      "To shift it all at once, choose Move and drag a bare square inside the chalk square. Every "
+      "piece that’s even partly in the square comes along, and the others stay where they are. "
+      "Press R or Turn while you drag, and they turn together, if the mat has room."
+    </p>
+    <p>
       "If you’re stuck, press "
       <strong>"From here"</strong>
       " or F. It finds a way to finish that leaves "

@@ -178,7 +178,7 @@ test "the promise is whole and covers no cloth, and the toolbar's labels don't t
   }
 }
 
-test "the mat keeps its size when the advice tells of a dead end" {
+test "the advice about a dead end is whole, and the mat keeps its size" {
   set_time_limit(120s)
   tab = open_tab("/?remnant=peat")
   tab.click("Move")
@@ -186,7 +186,11 @@ test "the mat keeps its size when the advice tells of a dead end" {
   (width, height) = each(small_windows + [(640, 375)])
   tab.resize(width, height)
   mat = tab.bounding_box(css(".mat"))
-  expect advice(tab).contains("dead end")
+  expect advice(tab).contains("dead end") and advice(tab).contains("drag a bare square")
+  window = BoundingBox { x: 0.0, y: 0.0, width: F64(width), height: F64(height) }
+  words = tab.bounding_box(css(".advice"))
+  expect is_inside(words, window) and not tab.overflows_horizontally(css(".advice"))
+  expect are_apart([mat, words, tab.bounding_box(css(".toolbar"))], 0.0)
   tab.click("Undo")
   expect not advice(tab).contains("dead end") and tab.bounding_box(css(".mat")) == mat
 }

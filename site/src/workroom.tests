@@ -197,10 +197,10 @@ test "a stray cut, Undo, a reload and Hint each rub out the chalk and the promis
   expect span(tab, 0, side: 6) == [if step == "Undo" { -10 } else { 0 }, 0, 8, 6]
 }
 
-test "How to play explains the faint squares, dead ends and From here, and lists its key" {
+test "How to play explains the faint squares, dead ends, shifts and From here, and lists its key" {
   tab = open_tab("/")
   tab.click("How to play")
-  for words in ["faintly shows", "a dead end", "press From here"] {
+  for words in ["faintly shows", "a dead end", "drag a bare square", "press From here"] {
     expect tab.has_text(css(".help"), words)
   }
 
