@@ -255,6 +255,15 @@ def from_here_is_seen_to_chalk_a_cut_on_the_frames_own_line(tab):
     expect_lines(table, "the frame", FRAME, set(), among=level(0, 2, 6))
 
 
+def hint_is_seen_to_chalk_that_cut_too(tab):
+    table = Table(tab, {**SOLVED, "c": SOLVED["b"]})
+    for _ in range(2):
+        tab.click(".actions button:last-child")
+    table.settle()
+    expect_lines(table, "chalk", CHALK, level(0, 2, 6), among=level(0, 0, SIDE))
+    expect_lines(table, "the frame", FRAME, set(), among=level(0, 2, 6))
+
+
 def the_cloth_lies_still_as_a_piece_comes_free(tab):
     table = Table(tab, dict.fromkeys("abc", Placement(0, -9, 0)))
     table.swipe((-9, 2), (-2, 2))
@@ -312,6 +321,7 @@ CHECKS = [
     a_cut_is_seen_as_it_is_chalked_traced_and_made,
     a_bare_square_faintly_shows_the_threads_of_the_finished_rug,
     from_here_is_seen_to_chalk_a_cut_on_the_frames_own_line,
+    hint_is_seen_to_chalk_that_cut_too,
     the_cloth_lies_still_as_a_piece_comes_free,
     no_cut_mend_undo_or_redo_is_seen_to_move_the_cloth,
     whatever_the_tab_key_reaches_shows_that_it_has_the_focus,

@@ -3,7 +3,7 @@ import test_tabs { BrowserTab, css, open_tab }
 import ./bench { Bench }
 import ./book
 import ./grid { Cell, Edge }
-import ./helpers { figures, span, swipe, tool }
+import ./helpers { figures, frame_the_body, span, swipe, tool }
 import ./point { Point }
 
 fn chalked(tab: BrowserTab, within: Str) -> Text {
@@ -28,6 +28,26 @@ test "each hint chalks more, and a cut that's made loses its chalk" with test_ta
   expect tab.count(css(".chalk")) == 0
   tab.click("Hint")
   expect tab.is_visible("You’ve made every cut that was chalked.")
+}
+
+test "a newcomer's first cut is chalked over the frame's line, while it lies along it"
+    with test_tabs {
+  tab = open_tab("/")
+  tab.click("Move")
+  expect chalked(tab, ".hinted g") == ""
+  frame_the_body(tab)
+  expect chalked(tab, ".hinted g") == "M5 2v1M5 3v1"
+  tab.click("Cut")
+  swipe(tab, [(5.0, 2.0), (5.0, 3.0)])
+  expect chalked(tab, ".hinted g") == "M5 3v1"
+}
+
+test "it doesn't show through a piece that lies across it" with test_tabs {
+  tab = open_tab("/")
+  swipe(tab, [(-9.0, 1.0), (-4.0, 1.0)])
+  swipe(tab, [(-8.5, 1.5), (0.5, 1.5)])
+  swipe(tab, [(-8.5, 0.5), (2.5, 2.5)])
+  expect chalked(tab, ".hinted g") == "M5 3v1"
 }
 
 fn with_the_lairds_cutting_chalked() -> BrowserTab {

@@ -1,4 +1,4 @@
-.piece, .picked { transition: transform 130ms ease-out }
+.piece, .picked, .hinted { transition: transform 130ms ease-out }
 .fray, .cuts, .outline { fill: none; pointer-events: none }
 
 .fray { stroke-width: 0.2; stroke-dasharray: 0.045 0.055 0.05 0.075 0.04 0.0683; stroke-dashoffset: -0.03 }

@@ -27,6 +27,11 @@ pub view Picked(cells: [Cell], work: Work, cuts: [Edge]) {
   </Lying>
 }
 
+// Only these of Hint's cuts on a piece.
+pub view Hinted(cells: [Cell], work: Work, cuts: [Edge]) {
+  <Lying class="hinted" cells={cells} work={work}><Chalk edges={cuts}/></Lying>
+}
+
 view Lying(cells: [Cell], work: Work, children: view(), ...g) {
   live placement = work.lay[cells[0]]
 

@@ -3,11 +3,11 @@ import ./bench { Bench, pile }
 import ./blanket { Blanket }
 import ./chalk { Chalk, Ring }
 import ./cloths { Cloth }
-import ./grid { Cell, Edge }
+import ./grid { Area, Cell, Edge }
 import ./marks { Marks }
 import ./mat { Mat }
 import ./paths
-import ./piece { Picked, Piece }
+import ./piece { Hinted, Picked, Piece }
 import ./puzzle { Puzzle }
 import ./rug { Inspection }
 import ./survey { Survey }
@@ -52,7 +52,16 @@ pub view Scene(
       <rect class="dashes" width={bench.puzzle.side} height={bench.puzzle.side}/>
     </g>
 
-    // This chalk goes over the frame's line, since that's often just where it has to be cut.
+    // Chalk goes over the frame's line, since that's often just where it has to be cut.
+    for layer, cells in @pieces key cells {
+      cuts = @chalked.filter(cut => cells.has(cut.first))
+      if cuts.is_empty() { continue }
+      <Hinted
+        cells={cells}
+        work={bench.work}
+        cuts={under_only_the_frames_line(cuts, bench, above: @pieces[layer + 1..])}
+      />
+    }
     if bench.guide is some(guide) {
       <g class="place"><Ring edges={paths.border(guide.piece.squares())}/></g>
       <Picked
@@ -73,6 +82,16 @@ pub view Scene(
     <path class="trace-shadow" d={@traced}/>
     <path class="trace" class.mending={bench.tool == :mend} d={@traced}/>
   </g>
+}
+
+// Those of a piece's cuts that run along the frame's line, and that no piece above it hides.
+fn under_only_the_frames_line(cuts: [Edge], bench: Bench, above: [List<Cell>]) -> List<Edge> {
+  frame = Area.of_size(bench.puzzle.side, bench.puzzle.side)
+  covered = above.flat_map(cells => cells.map(cell => bench.work.square_of(cell)))
+  cuts.filter(cut => {
+    (a, b) = (bench.work.square_of(cut.first), bench.work.square_of(cut.second))
+    frame.has(a) != frame.has(b) and not (covered.has(a) and covered.has(b))
+  })
 }
 
 // The grid, the frame, and the outline of where the remnant first lay.
