@@ -47,6 +47,12 @@ pub type Bench {
   claim if @gesture is :carrying(carry) { carry.before.has_the_cloth_of(@puzzle.solution) }
   claim if @gesture is :shifting(shift, _) { shift.before.has_the_cloth_of(@puzzle.solution) }
 
+  // All through a shift, the pieces that were laid have moved alike, and nothing else has changed.
+  claim if @gesture is :shifting(shift, _) {
+    shift.carries_all_laid(@puzzle.side)
+      and @work.is_shifted(shift.before, shift.cells, shift.motion)
+  }
+
   // There's only ever one kind of chalk on the table.
   claim @guide is none or @hint == :unasked
   claim every method { identical(@puzzle, old @puzzle) }
@@ -210,6 +216,8 @@ pub fn Bench.drag(edit self, point: Point) {
 
 // Ends the gesture, and keeps what it did. A tap on a piece turns it, unless `taps` is false.
 pub fn Bench.release(edit self, taps: Bool = true) {
+  claim if old @is_shifting() { @is_idle() and identical(@work, old @work) }
+
   match replace(edit @gesture, :idle) {
     :idle => {}
     :tracing(stroke) => @finish_stroke(stroke)
@@ -230,6 +238,8 @@ pub fn Bench.cancel(edit self) {
 }
 
 fn Bench.finish_stroke(edit self, stroke: Stroke) {
+  proved require not @is_shifting()
+
   before = copy @work
   is_left_unpicked = @is_unpicked and @tool == :cut
   for line in stroke.lines() {
@@ -282,6 +292,8 @@ pub fn Bench.turn(edit self) {
 }
 
 fn Bench.turn_about(edit self, cell: Cell) {
+  proved require not @is_shifting()
+
   @mat.lay(edit @work, cell, @work.square_of(cell), @work.lay[cell].turn.next())
 }
 
@@ -322,6 +334,8 @@ pub fn Bench.redo(edit self) {
 
 // No claim can speak of the steps that extra/undo keeps, so each is checked as it comes back.
 fn Bench.go_to(edit self, take step: Work) {
+  proved require not @is_shifting()
+
   if not step.fits(@puzzle.solution) { panic("the history has a step from another remnant") }
   if step != @work {
     @is_unpicked = false

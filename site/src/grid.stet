@@ -114,7 +114,26 @@ pub fn Placement.cell_at(self, square: Cell) -> Cell {
 // How a piece lies once it's been turned and slid again. The motion takes each square of the table
 // to another, as a placement takes a cell to a square.
 pub fn Placement.moved_by(self, motion: Placement) -> Placement {
+  claim result.follows(self, motion)
+
   Placement { turn: @turn.plus(motion.turn), shift: motion.square_of(@shift) }
+}
+
+// Whether this is an earlier placement, with its turn and its slide carried on by a motion.
+pub spec fn Placement.follows(self, before: Placement, motion: Placement) -> Bool {
+  Int(@turn) == (Int(before.turn) + Int(motion.turn)) % 4 and motion.puts(before.shift, @shift)
+}
+
+// Then each cell goes just where the motion takes the square that it lay on.
+pub proof fn goes_with_its_square(
+  before: Placement,
+  after: Placement,
+  motion: Placement,
+  cell: Cell,
+  square: Cell,
+) {
+  require after.follows(before, motion) and before.puts(cell, square)
+  claim every moved: Cell { after.puts(cell, moved) == motion.puts(square, moved) }
 }
 
 // This is positive if the way from a to b to c bends clockwise. A mirror image changes its sign.

@@ -40,6 +40,10 @@ pub fn Mat.lay(self, edit work: Work, cell: Cell, square: Cell, turn: Turn) {
 // The motion that's nearest to the one wanted, and leaves what's on these squares on the mat. One
 // piece always fits, but several may be too long to lie across it, and then there's none.
 pub fn Mat.nearest_motion(self, squares: [Cell], wanted: Placement) -> Placement? {
+  claim if result is some(motion) {
+    motion.turn == wanted.turn and every square in squares { @area.has(motion.square_of(square)) }
+  }
+
   nudge = @nudge_for(squares.map(square => wanted.square_of(square)))
   motion = Placement { ..wanted, shift: wanted.shift.plus(nudge) }
   if squares.all(square => @area.has(motion.square_of(square))) { motion } else { none }

@@ -194,13 +194,33 @@ pub fn Work.move(edit self, held: Cell, placement: Placement) {
   }
 }
 
+// Whether this cell is in a piece that has any of its cells in an area of the table.
+pub spec fn Work.reaches_into(self, cell: Cell, area: Area) -> Bool {
+  any piece in @pieces() {
+    piece.has(cell) and any other in piece { area.has(@square_of(other)) }
+  }
+}
+
 // All of the cells of each piece that has any in this area of the table.
 pub fn Work.reaching_into(self, area: Area) -> List<Cell> {
+  claim @comes_away(result)
+  claim every cell: Cell { result.has(cell) == @reaches_into(cell, area) }
+
   @pieces().filter(piece => piece.any(cell => area.has(@square_of(cell)))).flat_map(piece => piece)
+}
+
+// Whether these cells have all been moved alike, and nothing else has been moved, cut or mended.
+pub spec fn Work.is_shifted(self, before: Work, cells: [Cell], motion: Placement) -> Bool {
+  @has_the_cloth_of(before) and identical(@cuts, before.cuts) and every cell, was in before.lay {
+    if cells.has(cell) { @lay[cell].follows(was, motion) } else { @lay[cell] == was }
+  }
 }
 
 // Turns and slides some whole pieces as one.
 pub fn Work.shift(edit self, cells: [Cell], motion: Placement) {
+  proved require @comes_away(cells)
+  claim @is_shifted(old self, cells, motion)
+
   @lay = Map.of_pairs(
     @lay.map(
       (cell, placement) => (
