@@ -46,7 +46,14 @@ pub fn Shift.work(self) -> Work {
 pub fn Shift.slide_to(edit self, square: Cell, mat: Mat) { @lay(square, @motion.turn, mat) }
 pub fn Shift.turn(edit self, mat: Mat) { @lay(@held(), @motion.turn.next(), mat) }
 
+// Whether all of the carried cloth is on the mat. Saved work that's off it would be lost.
+spec fn Shift.is_on(self, mat: Mat) -> Bool {
+  every cell in @cells { mat.area.has(@motion.square_of(@before.square_of(cell))) }
+}
+
 fn Shift.lay(edit self, square: Cell, turn: Turn, mat: Mat) {
+  claim identical(self, old self) or (@motion.turn == turn and @is_on(mat))
+
   squares = @cells.map(cell => @before.square_of(cell))
   @motion = mat.nearest_motion(squares, Placement.putting(@from, square, turn)) else return
 }
