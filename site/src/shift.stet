@@ -67,6 +67,7 @@ pub proof fn keep_their_places(shift: Shift, after: Work, a: Cell, b: Cell, spot
   require shift.before.lay[a].puts(a, was) and shift.before.lay[b].puts(spot, was)
   claim every now: Cell { after.lay[a].puts(a, now) == after.lay[b].puts(spot, now) }
 
+  // The cell and the spot lay on one square, and both go where that square does.
   goes_with_its_square(shift.before.lay[a], after.lay[a], shift.motion, a, was)
   goes_with_its_square(shift.before.lay[b], after.lay[b], shift.motion, spot, was)
 }
