@@ -1,6 +1,8 @@
 #!/usr/bin/env python3
-"""Checks that a finished rug is still there after the browser is killed."""
+"""Checks that a finished rug is still there after the browser is killed, however the page is then used."""
+import contextlib
 import os
+import shutil
 import sys
 import time
 
@@ -9,31 +11,99 @@ from browser import new_profile, open_browser, serve
 
 # In A Plain Darn, these cut off the spare corner, frame the rest, and patch the hole.
 SWIPES = [((-4, 2), (-4, 4)), ((-8.5, 0.5), (0.5, 0.5)), ((-3.5, 2.5), (1.5, 2.5))]
-SIDE = 5
+SIZE = (1280, 800)
+ONE_DARN = "1 of 20 rugs made · £75 earned of £2,538"
 
 
-def finish_the_darn(tab):
-    frame = tab.box(".frame")
-    for start, end in SWIPES:
-        for event, (x, y) in [("mousePressed", start), ("mouseMoved", end), ("mouseReleased", end)]:
-            tab.mouse(event, (frame["x"] + x / SIDE * frame["width"], frame["y"] + y / SIDE * frame["height"]))
+def in_window(tab, x, y):
+    return tab.run("""(x, y) => {
+      const point = new DOMPoint(x, y).matrixTransform(document.querySelector(".frame").getScreenCTM())
+      return [point.x, point.y]
+    }""", x, y)
 
-        # At this pace Chromium has written localStorage to the disk once, and puts off the next time.
-        time.sleep(4)
-    tab.wait_for(".ticket")
+
+def swipe(tab, start, end):
+    for event, place in [("mousePressed", start), ("mouseMoved", end), ("mouseReleased", end)]:
+        tab.mouse(event, in_window(tab, *place))
+
+
+def visit(tab, path, ready=".piece"):
+    tab.call("Page.navigate", url=tab.address + path, until="Page.loadEventFired")
+    tab.wait_for(ready)
+
+
+def takings(tab):
+    tab.click(".masthead button")
+    tab.wait_for("#takings")
+    totals = tab.run("() => document.querySelector('#takings').textContent")
+    tab.click(".shelf header button")
+    return totals
+
+
+def cuts(tab):
+    return tab.run("() => [...document.querySelectorAll('.cuts')].map(it => it.getAttribute('d')).join('')")
+
+
+def expect(is_true, complaint):
+    if not is_true:
+        raise AssertionError(complaint)
+
+
+@contextlib.contextmanager
+def reopened(address, crashed):
+    """Starts the browser on a copy of what the crash left."""
+    with new_profile() as profile:
+        shutil.copytree(crashed, profile, symlinks=True, dirs_exist_ok=True)
+        with open_browser(address, profile) as tab:
+            tab.call("Emulation.setDeviceMetricsOverride", width=SIZE[0], height=SIZE[1],
+                     deviceScaleFactor=1, mobile=False)
+            yield tab
+
+
+def click_as_the_drawer_opens(tab, point, pause, slowed):
+    tab.call("Emulation.setCPUThrottlingRate", rate=slowed)
+    tab.call("Page.navigate", url=tab.address + "?remnant=drawer")
+    end = time.monotonic() + 3
+
+    # A busy machine may take all of that time to draw the table.
+    while time.monotonic() < end or not cuts(tab):
+        for event in ["mousePressed", "mouseReleased"]:
+            tab.call("Input.dispatchMouseEvent", type=event, x=point[0], y=point[1], button="left", clickCount=1)
+        time.sleep(pause)
+    tab.call("Emulation.setCPUThrottlingRate", rate=1)
+
+
+def a_rug_outlasts_a_crash_and_clicks_as_the_page_opens(address):
+    with new_profile() as crashed:
+        with open_browser(address, crashed) as tab:
+            tab.open("?remnant=drawer", {}, ready=".piece", size=SIZE)
+            point = in_window(tab, -6, 0.5)
+            visit(tab, "")
+
+            # At this pace Chromium has written localStorage to the disk once, and puts off the next time.
+            for (start, end), pause in zip(SWIPES, [8, 0, 4]):
+                swipe(tab, start, end)
+                time.sleep(pause)
+            tab.wait_for(".ticket")
+
+        with reopened(address, crashed) as tab:
+            visit(tab, "", ready=".ticket")
+            tab.click(".masthead button")
+            tab.wait_for(".shelf .tag.best")
+
+        for pause, slowed in [(0.03, 1), (0.2, 4)]:
+            with reopened(address, crashed) as tab:
+                click_as_the_drawer_opens(tab, point, pause, slowed)
+                for when in ["at first", "after a reload"]:
+                    shelf = takings(tab)
+                    expect(shelf == ONE_DARN, f"with clicks {pause} s apart, the shelf says {shelf} {when}")
+                    expect(cuts(tab), f"The Drawer has no slit {when}")
+                    visit(tab, "?remnant=darn", ready=".ticket")
+                    visit(tab, "?remnant=drawer")
 
 
 def main():
-    address = serve(os.environ["SITE"])
-    with new_profile() as profile:
-        with open_browser(address, profile) as tab:
-            tab.open("", {}, ready=".piece", size=(1280, 800))
-            finish_the_darn(tab)
-        with open_browser(address, profile) as tab:
-            tab.call("Page.navigate", url=address, until="Page.loadEventFired")
-            tab.wait_for(".ticket")
-            tab.click(".masthead button")
-            tab.wait_for(".shelf .tag.best")
+    a_rug_outlasts_a_crash_and_clicks_as_the_page_opens(serve(os.environ["SITE"]))
 
 
 if __name__ == "__main__":
