@@ -21,6 +21,16 @@ live slot = storage.slot(
   on.outside_change: @outside_changes += 1,
 )
 
+// Nothing is saved until that recovery is over, since the save would take its place for good.
+pub var can_save = false
+
+// Nothing says that there was no crash to recover from. But the recovery is read as a file, and a
+// tab's files are read in turn, so it's over once a later read has ended, in whatever way.
+task wait_for_recovery {
+  _ = await Storage.get_file("tweed-ledger")
+  @can_save = true
+}
+
 pub live ledger = @slot.value
 
 // A save reads the ledger again, so it may be the first to meet the damage that it clears away.
@@ -47,6 +57,7 @@ pub fn catch_up(id: Str, edit bench: Bench) {
 }
 
 pub fn record(id: Str, puzzle: Puzzle, work: Work) {
+  if not @can_save { panic("a save came before the recovery from a crash") }
   was_known = @ledger.is_damaged
   was_damaged = @slot.change(it => {
     found = it.is_damaged

@@ -31,6 +31,7 @@ pub view Workroom(remnant: Remnant, number: Int, next: Remnant?, on.browse, chil
   live settled = @bench.settled_work()
 
   task save {
+    run while saved.can_save
     restart on @settled
 
     // Only looking at a remnant mustn't overwrite what another tab has done to it.
