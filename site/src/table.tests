@@ -1,5 +1,5 @@
-import test_tabs { BrowserTab, css, open_tab }
-import ./helpers { figures, finish_the_darn, press_all, span }
+import test_tabs { BrowserTab, css, open_tab, wait }
+import ./helpers { advice, cut_the_corner, figures, finish_the_darn, press_all, span, swipe }
 
 with test_tabs
 
@@ -71,4 +71,40 @@ test "the keyboard can't carry a piece out of a finished rug" {
   finish_the_darn(tab)
   press_all(tab, "right ".repeat(9) + "space left space")
   expect span(tab, 0) == [0, 0, 5, 5] and tab.count(css(".ticket")) == 1
+}
+
+test "a rug that's turned into the square at the mat's edge stays there when it's let go" {
+  tab = open_tab("/")
+  cut_the_corner(tab)
+  swipe(tab, [(-8.5, 0.5), (0.5, 1.5)])
+  swipe(tab, [(-3.5, 2.5), (1.5, 3.5)])
+  press_all(tab, "right ".repeat(9) + "space left r r r")
+  expect span(tab, 0) == [0, 0, 5, 5] and advice(tab).starts_with("A perfect match.")
+  tab.press("space")
+  wait(2s)
+  expect span(tab, 0) == [0, 0, 5, 5] and tab.texts(css(".ticket .price")) == ["£75"]
+}
+
+test "the arrows go on from where turns have slid a piece" {
+  tab = open_tab("/")
+  press_all(tab, "m space r r r r")
+  expect span(tab, 0) == [-4, 1, 7, 5]
+  press_all(tab, "left left space")
+  expect span(tab, 0) == [-6, 1, 7, 5]
+  tab.click("Undo")
+  expect span(tab, 0) == [-9, 0, 7, 5]
+}
+
+test "so does the mouse" {
+  tab = open_tab("/")
+  tab.press("m")
+  tab.point_at(css("#table"), -8.5, 0.5)
+  tab.pointer_down()
+  press_all(tab, "r r r r")
+  expect span(tab, 0) == [-4, 1, 7, 5]
+  tab.point_at(css("#table"), -8.48, 0.5)
+  expect span(tab, 0) == [-4, 1, 7, 5]
+  tab.point_at(css("#table"), -7.5, 0.5)
+  tab.pointer_up()
+  expect span(tab, 0) == [-3, 1, 7, 5]
 }
