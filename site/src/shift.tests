@@ -195,54 +195,44 @@ fn Bundle.turn(edit self, mat: Area) {
   if turned.squares.all(square => mat.has(square)) { self = turned }
 }
 
-type Move = go(i8, i8) | turn
+// The pointer goes to a square, steps to a neighboring one, or stirs inside its own.
+type Move = go(i8, i8) | step(Turn) | stir | turn
 
-test "a shift does what a plain model does, from any pile of scraps" (
-  which: u8,
-  tosses: (Toss, Toss?, Toss?),
-  slits: List<u8>,
-  start: u8,
-  moves: List<Move>,
-) {
-  set_time_limit(120s)
-  puzzle = book.remnants[Int(which) % book.remnants.size].puzzle()
-  mat = Mat.for_puzzle(puzzle)
-  var before =
-    slit(tossed(puzzle, [tosses.0, tosses.1 else tosses.0, tosses.2 else tosses.0]), slits)
-  for piece in before.pieces() {
-    mat.lay(edit before, piece[0], before.square_of(piece[0]), before.lay[piece[0]].turn)
-  }
-
-  frame = Area.of_size(puzzle.side, puzzle.side)
-  bare = frame.cells().filter(square => before.patches().all(patch => patch.square != square))
-  if bare.is_empty() { return }
-  carried = puzzle.cells()
-    .filter(cell => before.piece_with(cell).any(other => frame.has(before.square_of(other))))
-  var model = Bundle {
-    squares: carried.map(cell => before.square_of(cell)),
-    held: bare[Int(start) % bare.size],
-  }
-
-  var bench = Bench(puzzle, saved: before)
-  bench.choose_tool(:move)
-  bench.press(Point.middle_of(model.held))
+// Makes the moves with the cloth that's just been taken hold of, and lets go.
+fn expect_as_in_the_model(edit bench: Bench, carried: [Cell], held: Cell, moves: [Move]) {
+  (before, frame) = (copy bench.work, Area.of_size(bench.puzzle.side, bench.puzzle.side))
+  left_laid = Set.of(
+    before.lay.keys().filter(cell => frame.has(before.square_of(cell)) and not carried.has(cell))
+  )
+  var model = Bundle { squares: carried.map(cell => before.square_of(cell)), held }, pointer = held
   for move in moves {
-    if move is :go(x, y) {
-      square = Cell { x: Int(x) / 8, y: Int(y) / 8 }
-      if bench.would_follow(Point.middle_of(square)) { bench.drag(Point.middle_of(square)) }
-      model.slide(square.minus(model.held))
-      model.push_onto(mat.area)
-    } else {
+    square = match move {
+      :go(x, y) => Cell { x: Int(x) / 8, y: Int(y) / 8 }
+      :step(way) => pointer.plus(way.apply(Cell { x: 1, y: 0 }))
+      :stir | :turn => pointer
+    }
+
+    if move is :turn {
       bench.turn()
-      model.turn(mat.area)
+      model.turn(bench.mat.area)
+    } else {
+      point = Point.middle_of(square).minus(Point { x: 0.3, y: -0.3 })
+      if bench.would_follow(point) { bench.drag(point) }
+
+      // The cloth makes for the pointer until it's turned, and after that goes as far as it does.
+      model.slide(square.minus(if model.turns == 0 { model.held } else { pointer }))
+      model.push_onto(bench.mat.area)
+      pointer = square
     }
 
     expect carried.map(cell => bench.work.square_of(cell)) == model.squares
-    expect bench.survey().laid.is_empty() and bench.settled_work() == before
+    expect Set.of(bench.survey().laid.map(patch => patch.cell)) == left_laid
+    expect bench.settled_work() == before
   }
 
-  bench.release()
-  expect bench.work.cuts == before.cuts and not bench.can_turn()
+  bench.release(taps: false)
+  expect carried.map(cell => bench.work.square_of(cell)) == model.squares
+  expect bench.work.cuts == before.cuts
   for cell, was in before.lay {
     expect if carried.has(cell) {
       Int(bench.work.lay[cell].turn) == (Int(was.turn) + model.turns) % 4
@@ -252,8 +242,56 @@ test "a shift does what a plain model does, from any pile of scraps" (
   }
 
   expect bench.history.can_undo() == (bench.work != before)
-  bench.undo()
-  expect bench.work == before and not bench.history.can_undo()
+  var undone = copy bench
+  undone.undo()
+  expect undone.work == before and not undone.history.can_undo()
+}
+
+fn with_a_pile_of_scraps(which: u8, tosses: (Toss, Toss?, Toss?), slits: [u8]) -> Bench {
+  puzzle = book.remnants[Int(which) % book.remnants.size].puzzle()
+  mat = Mat.for_puzzle(puzzle)
+  var work = slit(tossed(puzzle, [tosses.0, tosses.1 else tosses.0, tosses.2 else tosses.0]), slits)
+  for piece in work.pieces() {
+    mat.lay(edit work, piece[0], work.square_of(piece[0]), work.lay[piece[0]].turn)
+  }
+
+  var bench = Bench(puzzle, saved: work)
+  bench.choose_tool(:move)
+  bench
+}
+
+test "a shift does what a plain model does, from any pile of scraps" (
+  which: u8,
+  tosses: (Toss, Toss?, Toss?),
+  slits: List<u8>,
+  start: u8,
+  moves: List<Move>,
+) {
+  set_time_limit(120s)
+  var bench = with_a_pile_of_scraps(which, tosses, slits)
+  (before, frame) = (copy bench.work, Area.of_size(bench.puzzle.side, bench.puzzle.side))
+  bare = frame.cells().filter(square => before.patches().all(patch => patch.square != square))
+  if bare.is_empty() { return }
+  carried = bench.puzzle.cells()
+    .filter(cell => before.piece_with(cell).any(other => frame.has(before.square_of(other))))
+  held = bare[Int(start) % bare.size]
+  bench.press(Point.middle_of(held))
+  expect_as_in_the_model(edit bench, carried, held, moves)
+  expect not bench.can_turn()
+}
+
+test "so does the drag of one piece" (
+  which: u8,
+  tosses: (Toss, Toss?, Toss?),
+  start: u8,
+  moves: List<Move>,
+) {
+  set_time_limit(120s)
+  var bench = with_a_pile_of_scraps(which, tosses, [])
+  held = bench.work.square_of(bench.work.lay.key_at(Int(start) % bench.work.lay.size))
+  bench.press(Point.middle_of(held))
+  carried = bench.work.piece_with(bench.chosen else panic("nothing is held"))
+  expect_as_in_the_model(edit bench, carried, held, moves)
 }
 
 // The Darn's mat is 7 squares deep, from -1 to 5, and ends at 6 on the right.

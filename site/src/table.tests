@@ -1,3 +1,4 @@
+import random
 import test_tabs { BrowserTab, css, open_tab, wait }
 import ./helpers { advice, cut_the_corner, figures, finish_the_darn, press_all, span, swipe }
 
@@ -107,4 +108,43 @@ test "so does the mouse" {
   tab.point_at(css("#table"), -7.5, 0.5)
   tab.pointer_up()
   expect span(tab, 0) == [-3, 1, 7, 5]
+}
+
+table Arrow | x: Int | y: Int {
+  left      | -1     | 0
+  right     | 1      | 0
+  up        | 0      | -1
+  down      | 0      | 1
+}
+
+// The Darn's mat runs from -10, -1 to 7, 6. Runs of one arrow push the cloth against its edges.
+test "once the keys have turned cloth, an arrow moves it a square if there's room, and Space none" {
+  set_time_limit(120s)
+  var rng = random.new(each(1, 2, 3))
+  tab = open_tab("/")
+  tab.press("m")
+  if each("one piece", "a shift") == "a shift" {
+    cut_the_corner(tab)
+    swipe(tab, [(-3.5, 2.5), (3.5, 0.5)])
+    press_all(tab, "right ".repeat(9) + "down ".repeat(4))
+  }
+
+  piece = tab.count(css(".piece")) - 1
+  press_all(tab, "space " + "{Arrow.all[rng.below(4)].name} ".repeat(6))
+  for round in 0..6 {
+    if round == 0 or rng.below(2) == 0 { tab.press("r") }
+    arrow = Arrow.all[rng.below(4)]
+    var wanted = span(tab, piece)
+    for _ in 0..=rng.below(6) {
+      tab.press(arrow.name)
+      wanted[0] = (wanted[0] + arrow.x).clamp(-10, 7 - wanted[2])
+      wanted[1] = (wanted[1] + arrow.y).clamp(-1, 6 - wanted[3])
+      expect span(tab, piece) == wanted
+    }
+  }
+
+  tab.press("r")
+  shown = span(tab, piece)
+  tab.press("space")
+  expect span(tab, piece) == shown and tab.count(css("#table.busy")) == 0
 }
