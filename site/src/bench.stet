@@ -2,6 +2,7 @@
 import extra/undo
 import ./dead_end { is_dead_end }
 import ./grid { Cell, Edge }
+import ./grip { Grip }
 import ./guide { Guide }
 import ./hint { Hint }
 import ./mat { Mat }
@@ -19,14 +20,9 @@ pub type Tool = cut | move | mend
 const tap_distance = 0.25
 
 // A piece is carried by one of its cells.
-data Carry { cell: Cell, pressed: Point, is_tap: Bool = true, before: Work }
+data Carry { cell: Cell, grip: Grip, is_tap: Bool = true, before: Work }
 
-// Where the pointer has taken the square on which it was pressed.
-fn dragged_square(pressed: Point, pointer: Point) -> Cell {
-  pressed.square().plus(pointer.minus(pressed).nearest_corner())
-}
-
-type Gesture = idle | tracing(Stroke) | carrying(Carry) | shifting(Shift, pressed: Point)
+type Gesture = idle | tracing(Stroke) | carrying(Carry) | shifting(Shift, Grip)
 
 pub type Bench {
   pub readonly puzzle: Puzzle,
@@ -163,10 +159,35 @@ pub fn Bench.aim(self, cursor: Cell) -> Point {
   if @tool == :move { Point.middle_of(cursor) } else { Point.at(cursor) }
 }
 
-pub fn Bench.within_reach(self, cursor: Cell) -> Cell {
+// Where the cursor stands, if it's sent to this place. It stays on the mat, and with turned cloth.
+pub fn Bench.cursor_at(self, wanted: Cell) -> Cell {
+  cursor = @turned_square() else wanted
   (first, last) = (@mat.area.first, @mat.area.last)
   extra = if @tool == :move { 0 } else { 1 }
   Cell { x: cursor.x.clamp(first.x, last.x + extra), y: cursor.y.clamp(first.y, last.y + extra) }
+}
+
+// The square that's held, if the cloth has been turned since it was picked up.
+fn Bench.turned_square(self) -> Cell? {
+  match @gesture {
+    :carrying(carry) if carry.grip.is_turned => @work.square_of(carry.cell)
+    :shifting(shift, grip) if grip.is_turned => shift.held()
+    else => none
+  }
+}
+
+// Takes the cursor a step, with whatever it holds, and gives its new place. Turned cloth is moved
+// first, and the cursor follows, since a turn can leave the square that's held off the mat.
+pub fn Bench.step(edit self, cursor: Cell, way: Cell) -> Cell {
+  claim identical(@settled_work(), old @settled_work())
+
+  if @turned_square() is some(held) {
+    @carry_to(held.plus(way))
+  } else {
+    @drag(@aim(@cursor_at(cursor.plus(way))))
+  }
+
+  @cursor_at(cursor.plus(way))
 }
 
 pub fn Bench.press(edit self, point: Point) {
@@ -180,9 +201,9 @@ pub fn Bench.press(edit self, point: Point) {
 
   @chosen = @top_cell(point.square())
   if @chosen is some(cell) {
-    @gesture = :carrying(Carry { cell, pressed: point, before: @work })
+    @gesture = :carrying(Carry { cell, grip: Grip(point), before: @work })
   } else if Shift.start(@work, @puzzle.side, point.square()) is some(shift) {
-    @gesture = :shifting(shift, pressed: point)
+    @gesture = :shifting(shift, Grip(point))
   }
 }
 
@@ -192,9 +213,8 @@ pub fn Bench.would_follow(self, point: Point) -> Bool {
   match @gesture {
     :idle => false
     :tracing(stroke) => stroke.would_follow(point)
-    :carrying(carry) =>
-      carry.is_tap or dragged_square(carry.pressed, point) != @work.square_of(carry.cell)
-    :shifting(shift, pressed) => dragged_square(pressed, point) != shift.held()
+    :carrying(carry) => carry.is_tap or carry.grip.would_follow(point)
+    :shifting(_, grip) => grip.would_follow(point)
   }
 }
 
@@ -203,20 +223,36 @@ pub fn Bench.drag(edit self, point: Point) {
 
   if edit @gesture is :tracing(stroke) { stroke.follow(point.kept_in(@mat.area)) }
   if edit @gesture is :carrying(carry) {
-    if point.minus(carry.pressed).reach() > tap_distance { carry.is_tap = false }
-    square = dragged_square(carry.pressed, point)
+    if point.minus(carry.grip.pressed).reach() > tap_distance { carry.is_tap = false }
+    square = carry.grip.follow(point, held: @work.square_of(carry.cell))
+    @carry_to(square)
+  }
+
+  if edit @gesture is :shifting(shift, grip) {
+    square = grip.follow(point, held: shift.held())
+    @carry_to(square)
+  }
+}
+
+// Brings the square that's held as near to this one as the mat allows.
+fn Bench.carry_to(edit self, square: Cell) {
+  claim identical(@settled_work(), old @settled_work())
+
+  if @gesture is :carrying(carry) {
     @mat.lay(edit @work, carry.cell, square, @work.lay[carry.cell].turn)
   }
 
-  if edit @gesture is :shifting(shift, pressed) {
-    shift.slide_to(dragged_square(pressed, point), @mat)
+  if edit @gesture is :shifting(shift, _) {
+    shift.slide_to(square, @mat)
     @work = shift.work()
   }
 }
 
 // Ends the gesture, and keeps what it did. A tap on a piece turns it, unless `taps` is false.
 pub fn Bench.release(edit self, taps: Bool = true) {
-  claim if old @is_shifting() { @is_idle() and identical(@work, old @work) }
+  // Letting go leaves carried cloth just where it's shown.
+  spec is_tap = taps and (old @gesture) is :carrying(carry) and carry.is_tap
+  claim if old @is_carrying() and not is_tap { @is_idle() and identical(@work, old @work) }
 
   match replace(edit @gesture, :idle) {
     :idle => {}
@@ -278,8 +314,8 @@ fn smallest_new_piece(before: Work, after: Work) -> List<Cell>? {
 pub fn Bench.turn(edit self) {
   claim if old @is_carrying() { identical(@settled_work(), old @settled_work()) }
 
-  if edit @gesture is :shifting(shift, _) {
-    shift.turn(@mat)
+  if edit @gesture is :shifting(shift, grip) {
+    if shift.turn(@mat) { grip.is_turned = true }
     @work = shift.work()
     return
   }
@@ -288,7 +324,12 @@ pub fn Bench.turn(edit self) {
   if not @can_turn() { return }
   before = copy @work
   @turn_about(cell)
-  if edit @gesture is :carrying(carry) { carry.is_tap = false } else { @remember(before) }
+  if edit @gesture is :carrying(carry) {
+    carry.is_tap = false
+    carry.grip.is_turned = true
+  } else {
+    @remember(before)
+  }
 }
 
 fn Bench.turn_about(edit self, cell: Cell) {

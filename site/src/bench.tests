@@ -132,6 +132,7 @@ test "every remnant stays on the mat when it's pushed into any corner, at any tu
     bench.lift(0, 0)
     for (x, y) in [(-99.0, -99.0), (99.0, -99.0), (99.0, 99.0), (-99.0, 99.0)] {
       for _ in 0..4 {
+        bench.drag(Point { x: -x, y: -y })
         bench.drag(Point { x, y })
         expect bench.work.patches().all(patch => bench.mat.area.has(patch.square))
         bench.turn()

@@ -36,11 +36,12 @@ fn follow(edit bench: Bench, seed: u8) {
   expect bench.tool == :move and bench.guide == guide
   held = bench.chosen else panic("no piece is chosen")
   expect Set.of(bench.work.piece_with(held)) == Set.of(guide.piece.cells)
-  bench.press(Point.middle_of(bench.work.square_of(held)))
+  pressed = bench.work.square_of(held)
+  bench.press(Point.middle_of(pressed))
   for _ in 0..Int(guide.turn_left(bench.work, bench.puzzle.sett)) { bench.turn() }
   corner = Area.around(guide.piece.cells.map(cell => bench.work.square_of(cell))).first
   way = Area.around(guide.piece.squares()).first.minus(corner)
-  bench.drag(Point.middle_of(bench.work.square_of(held).plus(way)))
+  bench.drag(Point.middle_of(pressed.plus(way)))
   expect bench.guide == guide
   bench.release()
   expect bench.guide is none

@@ -44,7 +44,13 @@ pub fn Shift.work(self) -> Work {
 }
 
 pub fn Shift.slide_to(edit self, square: Cell, mat: Mat) { @lay(square, @motion.turn, mat) }
-pub fn Shift.turn(edit self, mat: Mat) { @lay(@held(), @motion.turn.next(), mat) }
+
+// Returns false if the pieces are too long to be turned on this mat.
+pub fn Shift.turn(edit self, mat: Mat) -> Bool {
+  turn = @motion.turn.next()
+  @lay(@held(), turn, mat)
+  @motion.turn == turn
+}
 
 // Whether all of the carried cloth is on the mat. Saved work that's off it would be lost.
 spec fn Shift.is_on(self, mat: Mat) -> Bool {

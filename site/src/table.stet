@@ -59,10 +59,9 @@ pub view Table(edit bench: Bench, is_locked: Bool, children: view()) {
     if not is_press and step is none { return }
     event.prevent_default()
 
-    cell =
-      @bench.within_reach((@cursor else @bench.mat.home.shift).plus(step else Cell { x: 0, y: 0 }))
+    from = @cursor else @bench.mat.home.shift
+    cell = if step is some(way) { @bench.step(from, way) } else { @bench.cursor_at(from) }
     @cursor = cell
-    @bench.drag(@bench.aim(cell))
     if not is_press or event.repeat { return }
     if @bench.is_idle() { @bench.press(@bench.aim(cell)) } else { @bench.release(taps: false) }
   }
@@ -91,7 +90,7 @@ pub view Table(edit bench: Bench, is_locked: Bool, children: view()) {
         <circle class="hovered" cx={corner.x} cy={corner.y} r="0.11"/>
       }
       if not is_locked and @cursor is some(cell) {
-        spot = @bench.aim(@bench.within_reach(cell))
+        spot = @bench.aim(@bench.cursor_at(cell))
         <circle class="cursor" cx={spot.x} cy={spot.y} r="0.2"/>
       }
     </g>

@@ -122,7 +122,6 @@ test "once the keys have turned cloth, an arrow moves it a square if there's roo
   set_time_limit(120s)
   var rng = random.new(each(1, 2, 3))
   tab = open_tab("/")
-  tab.press("m")
   if each("one piece", "a shift") == "a shift" {
     cut_the_corner(tab)
     swipe(tab, [(-3.5, 2.5), (3.5, 0.5)])
@@ -130,7 +129,7 @@ test "once the keys have turned cloth, an arrow moves it a square if there's roo
   }
 
   piece = tab.count(css(".piece")) - 1
-  press_all(tab, "space " + "{Arrow.all[rng.below(4)].name} ".repeat(6))
+  press_all(tab, "m space " + "{Arrow.all[rng.below(4)].name} ".repeat(6))
   for round in 0..6 {
     if round == 0 or rng.below(2) == 0 { tab.press("r") }
     arrow = Arrow.all[rng.below(4)]

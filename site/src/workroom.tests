@@ -27,14 +27,18 @@ fn corners(tab: BrowserTab, selector: Str) -> List<Cell> {
 
 fn point_at(tab: BrowserTab, point: Point) { tab.point_at(css("#table"), point.x, point.y) }
 
-// Goes by what's drawn and written, with the tools that it's handed. The piece has to lie upright.
-fn follow(tab: BrowserTab, side: Int) {
-  cells = corners(tab, ".picked .dots")
+// The top left corner of the dotted piece, as it's shown.
+fn dotted_corner(tab: BrowserTab, side: Int) -> Cell {
   wait(300ms)
   (frame, ring) = (tab.bounding_box(css(".frame")), tab.bounding_box(css(".picked .dots")))
   scale = F64(side) / frame.width
-  corner = Point { x: (ring.x - frame.x) * scale, y: (ring.y - frame.y) * scale }.square()
-  shift = corner.minus(Area.around(cells).first)
+  Point { x: (ring.x - frame.x) * scale, y: (ring.y - frame.y) * scale }.square()
+}
+
+// Goes by what's drawn and written, with the tools that it's handed. The piece has to lie upright.
+fn follow(tab: BrowserTab, side: Int) {
+  cells = corners(tab, ".picked .dots")
+  shift = dotted_corner(tab, side).minus(Area.around(cells).first)
   for (start, is_level) in parts(tab, ".picked .dashes") {
     expect tool(tab) == ["Cut"]
     from = Point.at(start.plus(shift))
@@ -47,11 +51,11 @@ fn follow(tab: BrowserTab, side: Int) {
   expect tool(tab) == ["Move"]
   turn = turn_asked(promise(tab).cut('.').1 else "")
   place = Area.around(corners(tab, ".place .line")).first
-  turned = cells.map(cell => turn.apply(cell))
-  point_at(tab, Point.middle_of(cells[0].plus(shift)))
+  pressed = cells[0].plus(shift)
+  point_at(tab, Point.middle_of(pressed))
   tab.pointer_down()
   for _ in 0..Int(turn) { tab.press("r") }
-  point_at(tab, Point.middle_of(place.plus(turned[0].minus(Area.around(turned).first))))
+  point_at(tab, Point.middle_of(pressed.plus(place.minus(dotted_corner(tab, side)))))
   expect promise(tab).ends_with(".") and not promise(tab).contains("turn")
   tab.pointer_up()
   expect tab.count(css(".chalk")) == 0 and promise(tab) == ""
