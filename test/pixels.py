@@ -311,6 +311,42 @@ def whatever_the_tab_key_reaches_shows_that_it_has_the_focus(tab):
     expect("table" in is_marked and all(is_marked.values()), f"which are marked: {is_marked}")
 
 
+# For each control that's on: its name, whether any of it is drawn, and whether the pointer and the
+# keyboard can get at it.
+CONTROLS = """() => [...document.querySelectorAll("a, :is(button, input):enabled, label, [tabindex]")].map(it => {
+  const box = it.getBoundingClientRect(), field = it.control ?? it
+  const under = document.elementFromPoint(box.x + box.width / 2, box.y + box.height / 2)
+  field.focus()
+  return [it.id || it.textContent || it.type, it.checkVisibility({ opacityProperty: true, visibilityProperty: true }),
+          it.contains(under), document.activeElement == field]
+})"""
+
+
+def a_control_answers_just_when_it_can_be_seen(tab):
+    def expect_no_unseen_control(what, has_tag=True):
+        for seconds in [0, 0.3, 0.6, 0.89, 0.91, 1.2, 5]:
+            tab.show_moment(seconds)
+            controls = tab.run(CONTROLS)
+            wrong = [name for name, is_seen, *answers in controls if answers != [is_seen, is_seen]]
+            expect(not wrong, f"{seconds} s after {what}, {wrong} answer unseen, or are seen and don't")
+            is_tag_seen = any(name == "Cut it again" and is_seen for name, is_seen, *_ in controls)
+            expect(is_tag_seen == (has_tag and seconds > 0.9), f"{seconds} s after {what}, the tag is early or late")
+
+    for size in [WIDE, TALL]:
+        Table(tab, {**SOLVED, "a": Placement(0, -9, 2)}, size).swipe((-4.5, 5.5), (1.5, 5.5))
+        expect_no_unseen_control("the last piece")
+        for button, selector, has_tag in [
+            ("Unpick", ".ticket .seams button", False),
+            ("Sew it up", ".standing button", True),
+            ("Undo", ".actions button:nth-child(2)", False),
+            ("Redo", ".actions button:nth-child(3)", True),
+        ]:
+            tab.click(selector)
+            expect_no_unseen_control(button, has_tag)
+        tab.open("", tab.run("() => ({ ...localStorage })"), ready=".ticket", size=size)
+        expect_no_unseen_control("opening a rug")
+
+
 CHECKS = [
     a_piece_shows_its_own_threads_face_up_at_each_turn,
     a_finished_rug_is_the_players_cloth_with_no_seam_in_sight,
@@ -325,6 +361,7 @@ CHECKS = [
     the_cloth_lies_still_as_a_piece_comes_free,
     no_cut_mend_undo_or_redo_is_seen_to_move_the_cloth,
     whatever_the_tab_key_reaches_shows_that_it_has_the_focus,
+    a_control_answers_just_when_it_can_be_seen,
 ]
 
 
