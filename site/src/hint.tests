@@ -87,9 +87,11 @@ fn lay_as_solved(edit bench: Bench, piece: [Cell]) {
   cell = piece.first_where(
     cell => patches.count(patch => patch.square == bench.work.square_of(cell)) == 1
   ) else panic("it's buried")
-  bench.press(Point.middle_of(bench.work.square_of(cell)))
+  pressed = bench.work.square_of(cell)
+  bench.press(Point.middle_of(pressed))
   while bench.work.lay[cell].turn != wanted.turn { bench.turn() }
-  bench.drag(Point.middle_of(wanted.square_of(cell)))
+  way = wanted.square_of(cell).minus(bench.work.square_of(cell))
+  bench.drag(Point.middle_of(pressed.plus(way)))
   bench.release()
 }
 
