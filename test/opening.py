@@ -11,7 +11,7 @@ import sys
 
 sys.dont_write_bytecode = True
 from browser import new_profile, open_browser, serve
-from crash import ONE_DARN, SIZE, SWIPES, cuts, expect, swipe, takings, visit
+from playing import ONE_DARN, SIZE, SWIPES, cuts, expect, swipe, takings, visit
 
 # The page opens a database for each read or write, and closes it afterward.
 COUNT_IN_USE = """window.in_use = 0

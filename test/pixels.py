@@ -11,6 +11,7 @@ from collections import namedtuple
 
 sys.dont_write_bytecode = True
 from browser import new_profile, open_browser, serve
+from playing import SWIPES, cuts, expect, swipe
 
 # One-Way Cloth reads differently backward, so no wrong way round looks like the right one.
 SKETCH = ["..cccc.", "bbbbbb.", "bbbbbb.", "bb..aaa", "bbbbbb.", "bbbbbb.", "b...bb."]
@@ -138,11 +139,6 @@ def count_wrong_tassels(table):
 def expect_lines(table, what, color, wanted, among=LINES):
     seen = table.showing(color, among)
     expect(seen == wanted, f"{what}: not seen on {sorted(wanted - seen)}, and wrongly seen on {sorted(seen - wanted)}")
-
-
-def expect(is_true, complaint):
-    if not is_true:
-        raise AssertionError(complaint)
 
 
 def a_piece_shows_its_own_threads_face_up_at_each_turn(tab):
@@ -311,6 +307,18 @@ def whatever_the_tab_key_reaches_shows_that_it_has_the_focus(tab):
     expect("table" in is_marked and all(is_marked.values()), f"which are marked: {is_marked}")
 
 
+def a_click_on_the_mat_presses_nothing_until_the_tag_shows(tab):
+    tab.open("", {}, ready=".piece", size=WIDE)
+    for start, end in SWIPES:
+        swipe(tab, start, end)
+    tab.show_moment(0.4)
+    swipe(tab, (-6.5, 3.8), (-6.5, 3.8))
+    tab.show_moment(2.4)
+    expect(tab.run("() => document.querySelector('.ticket .price')?.innerText") == "£75", "the early click undid the rug")
+    swipe(tab, (-6.5, 3.8), (-6.5, 3.8))
+    expect(not cuts(tab), "the later click missed Cut it again")
+
+
 # For each control that's on: its name, whether any of it is drawn, and whether the pointer and the
 # keyboard can get at it.
 CONTROLS = """() => [...document.querySelectorAll("a, :is(button, input):enabled, label, [tabindex]")].map(it => {
@@ -361,6 +369,7 @@ CHECKS = [
     the_cloth_lies_still_as_a_piece_comes_free,
     no_cut_mend_undo_or_redo_is_seen_to_move_the_cloth,
     whatever_the_tab_key_reaches_shows_that_it_has_the_focus,
+    a_click_on_the_mat_presses_nothing_until_the_tag_shows,
     a_control_answers_just_when_it_can_be_seen,
 ]
 

@@ -65,26 +65,6 @@ test "the seams fade again on the next rug, though they were shown on the last" 
   expect tab.count(css(".seamless .rug")) == 1
 }
 
-// The table is under the tag's place, and takes the click if the tag doesn't.
-fn click_where_cut_it_again_will_be(tab: BrowserTab) {
-  (mat, frame) = (tab.bounding_box(css(".mat")), tab.bounding_box(css(".frame")))
-  square = frame.width / 5.0
-  tab.point_at(css(".mat"), frame.x - mat.x - 6.5 * square, frame.y - mat.y + 3.8 * square)
-  tab.pointer_down()
-  tab.pointer_up()
-}
-
-test "a click on the mat presses nothing before the tag shows, and does once it has" {
-  tab = open_tab("/")
-  finish_the_darn(tab)
-  wait(400ms)
-  click_where_cut_it_again_will_be(tab)
-  wait(2s)
-  expect price_tag(tab) == ["£75"] and tab.count(css(".seamless .rug")) == 1
-  click_where_cut_it_again_will_be(tab)
-  expect price_tag(tab).is_empty() and span(tab, 0) == [-9, 0, 7, 5]
-}
-
 const full_price = "1 of 20 rugs made · £75 earned of £2,538"
 
 fn price_tag(tab: BrowserTab) -> List<Text> { tab.texts(css(".ticket .price")) }
