@@ -25,8 +25,9 @@ p { margin: 0 }
 .seams { display: flex; align-items: center; gap: 0.75rem }
 footer { display: flex; gap: 0.5rem; margin-top: 0.4rem }
 
+/* Until it begins to show, the tag is hidden and not just clear, so no pointer or key can reach it. */
 @keyframes arrive {
-  from { opacity: 0; rotate: -10deg }
+  from { visibility: hidden; opacity: 0; rotate: -10deg }
 }
 
 @media (orientation: portrait) {
