@@ -115,3 +115,14 @@ pub fn press_all(tab: BrowserTab, keys: Str) {
 }
 
 pub fn tool(tab: BrowserTab) -> List<Text> { tab.texts(css(".tools [aria-pressed=true]")) }
+
+pub fn cloth_shown(tab: BrowserTab) -> List<List<Text?>> {
+  List.filled_by(tab.count(css(".piece")), at => {
+    piece = ":nth-child({at + 1} of .piece)"
+    [
+      tab.attribute(css(piece), "style"),
+      tab.attribute(css("{piece} .cloth"), "d"),
+      tab.attribute(css("{piece} .cuts"), "d"),
+    ]
+  })
+}

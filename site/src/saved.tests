@@ -1,7 +1,7 @@
 import json
 import random
 import test_tabs { BrowserTab, TabStorageArea, css, open_blank_tab, open_tab }
-import ./helpers { cut_the_corner, figures, finish_the_darn, frame_the_body, span, swipe, takings }
+import ./helpers { cloth_shown, cut_the_corner, figures, finish_the_darn, frame_the_body, span, swipe, takings }
 
 with test_tabs
 
@@ -117,17 +117,6 @@ table Act | keys: Str {
   turn    | "m space r space"
   undo    | "ctrl+z"
   redo    | "ctrl+shift+z"
-}
-
-fn cloth_shown(tab: BrowserTab) -> List<List<Text?>> {
-  List.filled_by(tab.count(css(".piece")), at => {
-    piece = ":nth-child({at + 1} of .piece)"
-    [
-      tab.attribute(css(piece), "style"),
-      tab.attribute(css("{piece} .cloth"), "d"),
-      tab.attribute(css("{piece} .cuts"), "d"),
-    ]
-  })
 }
 
 // A tab that showed anything else would save it over the newer work, at its next step.

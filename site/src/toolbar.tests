@@ -1,5 +1,6 @@
-import test_tabs { css, open_tab }
-import ./helpers { press_all, promise, span, swipe }
+import test_tabs { BrowserTab, css, open_tab }
+import ./commands
+import ./helpers { cloth_shown, press_all, promise, span, swipe }
 
 with test_tabs
 
@@ -24,4 +25,60 @@ test "a click on Turn turns a piece where the keyboard holds it, and the drag go
   expect span(tab, 0) == [-8, -1, 5, 7]
   tab.press("escape")
   expect span(tab, 0) == [-9, 0, 7, 5] and tab.is_disabled("Undo")
+}
+
+// The keys that take hold, with the cursor on the square at 1, 1.
+table Hold | keys: Str {
+  piece    | "m up space left"
+  shift    | "m space left"
+  stroke   | "c space left"
+}
+
+// False Friend is laid and chalked, and there's a step to undo and one to redo.
+fn holding(hold: Hold, browser: Str) -> BrowserTab {
+  tab = open_tab("/?remnant=friend", browser: browser)
+  tab.press("m")
+  swipe(tab, [(-9.5, 0.5), (0.5, 0.5)])
+  swipe(tab, [(0.5, 0.5), (-1.5, 0.5)])
+  press_all(tab, "ctrl+z f m " + "right ".repeat(11) + "down {hold.keys}")
+  expect tab.count(css("#table.busy")) == 1
+  tab
+}
+
+fn all_shown(tab: BrowserTab) -> (List<List<Text?>>, List<Text>, Text?) {
+  (
+    cloth_shown(tab),
+    tab.screen().lines()[1..].map(line => Text(line)),
+    tab.attribute(css("#table"), "class"),
+  )
+}
+
+test "whatever the keyboard holds, each button that's on does just what its key does" {
+  set_time_limit(120s)
+  hold = each(Hold.all)
+  command = each(commands.all.filter(command => command.id != :cancel))
+  label = if command.id == :turn { "Turn" } else { command.label }
+  (clicked, keyed) = (holding(hold, "one"), holding(hold, "other"))
+  if clicked.is_disabled(label) { return }
+  if hold == :shift { clicked.tap(label) } else { clicked.click(label) }
+  keyed.press(command.keys.replace("mod", "ctrl"))
+  for keys in ["", "left space", "escape ctrl+z"] {
+    for tab in [clicked, keyed] { press_all(tab, keys) }
+    expect all_shown(clicked) == all_shown(keyed)
+  }
+}
+
+// These are off until there's a step to take back or something laid, but their keys end a drag.
+test "a button that's off gives up the keyboard's drag, as its key does, and changes nothing" {
+  tab = open_tab("/")
+  tab.press("m")
+  before = (cloth_shown(tab), promise(tab))
+  press_all(tab, "space right right")
+  label = each("Undo", "Redo", "From here")
+  expect tab.is_disabled(label)
+  (bar, button) = (tab.bounding_box(css(".toolbar")), tab.bounding_box(label))
+  tab.point_at(css(".toolbar"), button.x - bar.x + 10.0, button.y - bar.y + 10.0)
+  tab.pointer_down()
+  tab.pointer_up()
+  expect (cloth_shown(tab), promise(tab)) == before and tab.count(css("#table.busy")) == 0
 }
