@@ -2,12 +2,14 @@ import icons { Icon }
 import ./bench { Bench, Tool }
 
 pub view Toolbar(edit bench: Bench, is_sewn: Bool, can_guide: Bool) {
-  // In a shift, Turn acts as soon as it's pressed, and not at the click that may follow. A second
-  // finger makes no click, and taking the focus would give up a drag that the keyboard holds.
+  // A button that took the focus would give up the keyboard's drag, before its click had come.
+  fn keep_the_focus(event: PointerEvent) {
+    if not @bench.is_idle() { event.prevent_default() }
+  }
+
+  // In a shift, Turn acts as soon as it's pressed, since a second finger makes no click.
   fn press_turn(event: PointerEvent) {
-    if not @bench.is_shifting() or event.button != 0 { return }
-    event.prevent_default()
-    @bench.turn()
+    if @bench.is_shifting() and event.button == 0 { @bench.turn() }
   }
 
   fn click_turn(event: PointerEvent) {
@@ -15,7 +17,7 @@ pub view Toolbar(edit bench: Bench, is_sewn: Bool, can_guide: Bool) {
     if is_by_key or not @bench.is_shifting() { @bench.turn() }
   }
 
-  <div class="toolbar">
+  <div class="toolbar" on.mousedown={keep_the_focus(event)}>
     <fieldset class="segmented tools" aria-label="Tool" disabled={is_sewn}>
       <ToolButton bench={edit @bench} tool={:cut} icon={icons.scissors} label="Cut"/>
       <ToolButton bench={edit @bench} tool={:move} icon={icons.hand} label="Move"/>
