@@ -3,7 +3,7 @@ import json
 import test_tabs { BoundingBox, BrowserTab, css, open_blank_tab, open_tab, wait }
 import ./book { Remnant }
 import ./grid { Cell, Edge }
-import ./helpers { advice, frame_the_body, swipe }
+import ./helpers { advice, frame_the_body, span, swipe }
 import ./ledger { Ledger }
 
 with test_tabs
@@ -178,15 +178,25 @@ test "the promise is whole and covers no cloth, and the toolbar's labels don't t
   }
 }
 
+// The Darn is laid sideways, where no slide can help.
 test "the advice about a dead end is whole, and the mat keeps its size" {
   set_time_limit(120s)
-  tab = open_tab("/?remnant=peat")
+  remnant = each("peat", "darn")
+  tab = open_tab("/?remnant={remnant}")
   tab.click("Move")
-  frame_the_body(tab)
+  if remnant == "darn" {
+    swipe(tab, [(-5.5, 2.5)])
+    swipe(tab, [(-5.5, 2.5), (2.5, 2.5)])
+    expect span(tab, 0) == [0, -1, 5, 7]
+  } else {
+    frame_the_body(tab)
+  }
+
   (width, height) = each(small_windows + [(640, 375)])
   tab.resize(width, height)
   mat = tab.bounding_box(css(".mat"))
   expect advice(tab).contains("dead end") and advice(tab).contains("drag a bare square")
+  expect advice(tab).contains("may need turning")
   window = BoundingBox { x: 0.0, y: 0.0, width: F64(width), height: F64(height) }
   words = tab.bounding_box(css(".advice"))
   expect is_inside(words, window) and not tab.overflows_horizontally(css(".advice"))
