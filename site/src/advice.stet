@@ -55,7 +55,7 @@ fn warning(survey: Survey) -> Advice? {
 
   if is_dead_end(survey) {
     return Advice {
-      text: "It’s a dead end. With Move, drag a bare square to shift the cloth.",
+      text: "A dead end. With Move, drag a bare square to shift the cloth. It may need turning.",
       tone: :dead_end,
     }
   }

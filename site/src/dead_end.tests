@@ -71,7 +71,8 @@ test "the Peat Stack's best fit is a dead end, and one square to the left isn't"
   for tool in ["Cut", "Mend", "Move"] {
     tab.click(tool)
     expect patterned(tab) == 4
-    expect advice(tab) == "It’s a dead end. With Move, drag a bare square to shift the cloth."
+    expect advice(tab)
+      == "A dead end. With Move, drag a bare square to shift the cloth. It may need turning."
   }
 
   swipe(tab, [(1.5, 1.5), (0.5, 1.5)])

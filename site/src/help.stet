@@ -37,7 +37,7 @@ pub view Help(on.close) {
       "Cloth that lies in the square sets the pattern, even if its piece hangs over the edge. While "
       "it all shares one pattern, each bare square faintly shows the checks and the weave that it "
       "needs. The advice under the mat tells you if it doesn’t, or if it’s a dead end, which no "
-      "cutting of the rest could finish. Then you have to shift the cloth."
+      "cutting of the rest could finish. Then you have to shift the cloth, and may have to turn it."
     </p>
     <p>
       "To shift it all at once, choose Move and drag a bare square inside the chalk square. Every "

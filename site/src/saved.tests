@@ -1,7 +1,9 @@
 import json
 import random
 import test_tabs { BrowserTab, TabStorageArea, css, open_blank_tab, open_tab }
-import ./helpers { cloth_shown, cut_the_corner, figures, finish_the_darn, frame_the_body, span, swipe, takings }
+import ./helpers {
+  cloth_shown, cut_the_corner, figures, finish_the_darn, frame_the_body, span, swipe, takings,
+}
 
 with test_tabs
 

@@ -34,6 +34,11 @@ main { display: grid; grid-template: auto minmax(15rem, 1fr) auto auto / minmax(
   .mat { --caption-room: 2.2rem }
 }
 
+/* The longest advice has to keep to its two lines. */
+@media (width < 23rem) {
+  .advice.tone-dead_end { font-size: 0.8rem }
+}
+
 @media (height < 32rem) {
   main { gap: 0.2rem }
 }
