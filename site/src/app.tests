@@ -1,5 +1,5 @@
 import test_tabs { css, open_tab }
-import ./helpers { cut_the_corner, figures, span, swipe }
+import ./helpers { cut_the_corner, figures, go_to, span, swipe }
 
 with test_tabs
 
@@ -62,7 +62,7 @@ test "a second finger does nothing, and an interrupted touch puts the piece back
 
 test "a dot shows where a cut would start" {
   tab = open_tab("/")
-  tab.point_at(css("#table"), -6.3, 0.8)
+  go_to(tab, -6.3, 0.8)
   expect (tab.attribute(css(".hovered"), "cx"), tab.attribute(css(".hovered"), "cy")) == ("-6", "1")
   tab.press("m")
   expect tab.count(css(".hovered")) == 0

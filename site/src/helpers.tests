@@ -1,17 +1,46 @@
 // Steps and questions that the page's tests share. Places are in the table's own coordinates, in
 // which the frame starts at 0, 0.
-import test_tabs { BrowserTab, css, wait }
+import json
+import test_tabs { BrowserTab, css, open_blank_tab, wait }
+import ./book { Remnant }
 import ./grid { Area, Cell, Edge, Placement, Turn }
+import ./ledger { Ledger }
 import ./mat { Mat }
 import ./puzzle { Puzzle }
 import ./work { Work }
 
-pub fn swipe(tab: BrowserTab, points: [(F64, F64)]) {
-  for at, (x, y) in points {
-    tab.point_at(css("#table"), x, y)
-    if at == 0 { tab.pointer_down() }
-  }
+// The text of a save that has just this work, and has it as the best rug too if it's perfect.
+pub fn save_of(remnant: Remnant, work: Work) -> Text {
+  var ledger = Ledger()
+  ledger.record(remnant.id, remnant.puzzle(), work)
+  json.encode(ledger)
+}
 
+// The save goes in the old store, which the page reads until its first step is saved.
+pub fn open_save(
+  save: Str,
+  address: Str = "/",
+  has_touch: Bool = false,
+  has_less_motion: Bool = false,
+) -> BrowserTab {
+  tab = open_blank_tab()
+  if has_touch { tab.add_touch_screen() }
+  if has_less_motion { tab.set_reduced_motion(true) }
+  tab.store(:local, "tweed-ledger", save)
+  tab.visit(address)
+  tab
+}
+
+pub fn go_to(tab: BrowserTab, x: F64, y: F64) { tab.point_at(css("#table"), x, y) }
+
+pub fn hold(tab: BrowserTab, x: F64, y: F64) {
+  go_to(tab, x, y)
+  tab.pointer_down()
+}
+
+pub fn swipe(tab: BrowserTab, points: [(F64, F64)]) {
+  hold(tab, points[0].0, points[0].1)
+  for (x, y) in points[1..] { go_to(tab, x, y) }
   tab.pointer_up()
 }
 
@@ -42,6 +71,15 @@ pub fn finish_the_darn(tab: BrowserTab) {
   swipe(tab, [(-3.5, 2.5), (1.5, 2.5)])
 }
 
+// This goes along the foot of the top row of the Darn's frame.
+pub fn swipe_under_the_top_row(tab: BrowserTab) { swipe(tab, [(0.0, 1.0), (5.0, 1.0)]) }
+
+// The price on the tag. There's none until a rug is sewn.
+pub fn price_tag(tab: BrowserTab) -> List<Text> { tab.texts(css(".ticket .price")) }
+
+// The shelf's totals, once the Darn has been made at its target.
+pub const one_darn = "1 of 20 rugs made · £75 earned of £2,538"
+
 // Opens the shelf, reads its totals, and closes it again.
 pub fn takings(tab: BrowserTab) -> Text {
   tab.click("Remnants")
@@ -60,11 +98,28 @@ pub fn lay_the_strip_and_patch(tab: BrowserTab, patch_x: F64 = 2.5) {
   swipe(tab, [(-3.5, 2.5), (patch_x, 2.5)])
 }
 
-// How many bare squares show the pattern that they need.
-pub fn patterned(tab: BrowserTab) -> Int {
-  if tab.count(css(".needed path")) == 0 { return 0 }
-  (tab.attribute(css(".needed path"), "d") else "").bytes.count(letter => letter == 'M')
+// The text of an SVG path, which is empty if the path isn't drawn.
+pub fn path(tab: BrowserTab, selector: Str) -> Text {
+  if tab.count(css(selector)) == 0 { "" } else { tab.attribute(css(selector), "d") else "" }
 }
+
+// Each line or square of a path, such as "1 2h1" for a level line from 1, 2.
+pub fn path_parts(tab: BrowserTab, selector: Str) -> List<Text> {
+  path(tab, selector).split('M').list()[1..].map(part => Text(part))
+}
+
+pub fn start_of(part: Str) -> Cell {
+  end = part.bytes.find_where(letter => letter is 'a'..='z') else panic("it draws nothing")
+  [x, y] = part[..end].words().list() else panic("it has no start")
+  Cell { x: x.to_int() else panic("no x"), y: y.to_int() else panic("no y") }
+}
+
+pub fn path_starts(tab: BrowserTab, selector: Str) -> List<Cell> {
+  path_parts(tab, selector).map(part => start_of(part))
+}
+
+// How many bare squares show the pattern that they need.
+pub fn patterned(tab: BrowserTab) -> Int { path_parts(tab, ".needed path").size }
 
 // A block of cells is cut from round one of them, and dropped with that one in the frame.
 pub data Toss { cell: u8, reach: u8, square: u8, turn: Turn }
@@ -108,7 +163,15 @@ pub fn as_in_the_book(puzzle: Puzzle, cells: [Cell], turn: Turn) -> Work {
   Work(lay)
 }
 
-pub fn promise(tab: BrowserTab) -> Text { tab.texts(css(".caption")).join("") }
+// The remnant's known solution, with a needless cut along the foot of the rug's top row.
+pub fn with_top_row_cut_off(puzzle: Puzzle) -> Work {
+  var rug = copy puzzle.solution
+  for x in 0..puzzle.side { rug.cut(Edge.between(Cell { x, y: 0 }, Cell { x, y: 1 })) }
+  rug
+}
+
+// What's written at the top of the mat, whether by Hint or by "From here".
+pub fn caption(tab: BrowserTab) -> Text { tab.texts(css(".caption")).join("") }
 
 pub fn press_all(tab: BrowserTab, keys: Str) {
   for key in keys.words() { tab.press(key) }

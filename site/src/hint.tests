@@ -3,13 +3,10 @@ import test_tabs { BrowserTab, css, open_tab }
 import ./bench { Bench }
 import ./book
 import ./grid { Cell, Edge }
-import ./helpers { figures, frame_the_body, span, swipe, tool }
+import ./helpers { figures, frame_the_body, path, path_parts, span, swipe, tool }
 import ./point { Point }
 
-fn chalked(tab: BrowserTab, within: Str) -> Text {
-  target = css("{within} > .chalk .dashes")
-  if tab.count(target) == 0 { "" } else { tab.attribute(target, "d") else "" }
-}
+fn chalked(tab: BrowserTab, within: Str) -> Text { path(tab, "{within} > .chalk .dashes") }
 
 test "each hint chalks more, and a cut that's made loses its chalk" with test_tabs {
   tab = open_tab("/?remnant=drawer")
@@ -20,7 +17,7 @@ test "each hint chalks more, and a cut that's made loses its chalk" with test_ta
   tab.click("Next hint")
   expect chalked(tab, ".piece g") == "M3 1h1M3 3h1" and chalked(tab, ".layout") == ""
   tab.click("Next hint")
-  expect Set.of(chalked(tab, ".layout").split('M').list()[1..])
+  expect Set.of(path_parts(tab, ".layout > .chalk .dashes"))
     == Set.of(["1 1h1", "2 1h1", "3 1h1", "1 1v1", "1 2v1", "1 3h1", "2 3h1", "3 3h1"])
   swipe(tab, [(-5.0, 1.0), (-4.0, 1.0)])
   expect chalked(tab, ".piece g") == "M3 3h1"

@@ -1,29 +1,14 @@
-// Whatever the window's size, the price tag and the toolbar have to be whole.
-import json
-import test_tabs { BoundingBox, BrowserTab, css, open_blank_tab, open_tab, wait }
+// Whatever the window's size, the price tag and the toolbar have to be whole. These tests ask for
+// less motion, so that they needn't wait for the tag to arrive.
+import test_tabs { BoundingBox, BrowserTab, css, open_tab, wait }
 import ./book { Remnant }
-import ./grid { Cell, Edge }
-import ./helpers { advice, frame_the_body, span, swipe }
-import ./ledger { Ledger }
+import ./helpers {
+  advice, caption, frame_the_body, open_save, save_of, span, swipe, with_top_row_cut_off,
+}
 
 with test_tabs
 
 const small_windows: List<(Int, Int)> = [(500, 480), (667, 375), (320, 568)]
-
-fn open_save(text: Str, has_touch: Bool = false) -> BrowserTab {
-  tab = open_blank_tab()
-  if has_touch { tab.add_touch_screen() }
-  tab.store(:local, "tweed-ledger", text)
-  tab.set_reduced_motion(true)  // So there's no need to wait for the tag to arrive.
-  tab.visit("/")
-  tab
-}
-
-fn finished(remnant: Remnant) -> Text {
-  var ledger = Ledger()
-  ledger.record(remnant.id, remnant.puzzle(), remnant.puzzle().solution)
-  json.encode(ledger)
-}
 
 fn is_inside(inner: BoundingBox, outer: BoundingBox) -> Bool {
   inner.x >= outer.x
@@ -74,7 +59,9 @@ fn faults(tab: BrowserTab, size: (Int, Int)) -> List<Text> {
 
 test "the first rug's tag and the last's are whole in a small window, and can be pressed" {
   set_time_limit(120s)
-  tab = open_save(finished(book.remnants[each(0, 19)]), has_touch: true)
+  remnant = book.remnants[each(0, 19)]
+  save = save_of(remnant, remnant.puzzle().solution)
+  tab = open_save(save, has_touch: true, has_less_motion: true)
   expect faults(tab, each(small_windows)) == []
   for button in ["Show the seams", "Unpick", "Sew it up", "Cut it again", "Undo"] {
     tab.click(button)
@@ -87,11 +74,8 @@ test "the first rug's tag and the last's are whole in a small window, and can be
 // The page at its fullest: the verdict names a better price, there's an apology for a damaged
 // entry, and the hint's button has its longest label.
 fn open_crowded(remnant: Remnant) -> BrowserTab {
-  puzzle = remnant.puzzle()
-  var rug = copy puzzle.solution, ledger = Ledger()
-  for x in 0..puzzle.side { rug.cut(Edge.between(Cell { x, y: 0 }, Cell { x, y: 1 })) }
-  ledger.record(remnant.id, puzzle, rug)
-  tab = open_save(json.encode(ledger).replace(`"rugs":{`, `"rugs":{"silk":7,`))
+  save = save_of(remnant, with_top_row_cut_off(remnant.puzzle()))
+  tab = open_save(save.replace(`"rugs":{`, `"rugs":{"silk":7,`), has_less_motion: true)
   for button in ["Unpick", "Hint", "Sew it up"] { tab.click(button) }
   expect tab.count(css(".apology")) == 1 and tab.has_text(css(".verdict"), "would fetch")
   tab
@@ -130,11 +114,11 @@ fn caption_faults(tab: BrowserTab, size: (Int, Int)) -> List<Text> {
   tab.resize(size.0, size.1)
   wait(20ms)
   window = BoundingBox { x: 0.0, y: 0.0, width: F64(size.0), height: F64(size.1) }
-  (mat, caption) = (tab.bounding_box(css(".mat")), tab.bounding_box(css(".caption")))
+  (mat, words) = (tab.bounding_box(css(".mat")), tab.bounding_box(css(".caption")))
   rules: List<(Text, Bool)> = [
-    ("the caption is clipped", is_inside(caption, mat) and is_inside(mat, window)),
+    ("the caption is clipped", is_inside(words, mat) and is_inside(mat, window)),
     ("the caption runs over", not tab.overflows_horizontally(css(".caption"))),
-    ("the caption could cover cloth", not caption.overlaps(tab.bounding_box(css("#table")))),
+    ("the caption could cover cloth", not words.overlaps(tab.bounding_box(css("#table")))),
   ]
 
   rules.filter(rule => not rule.1).map(rule => "{size.0} by {size.1}: {rule.0}")
@@ -168,10 +152,8 @@ test "the promise is whole and covers no cloth, and the toolbar's labels don't t
   }
 
   tab.press("f")
-  expect tab.texts(css(".caption")) == [
-    "From here it can be made in 4 pieces, for £159."
-      + if is_sideways { " Give the piece three quarter turns." } else { "" },
-  ]
+  turning = if is_sideways { " Give the piece three quarter turns." } else { "" }
+  expect caption(tab) == "From here it can be made in 4 pieces, for £159.{turning}"
   for size in caption_windows {
     expect caption_faults(tab, size) == []
     expect are_apart(tab.bounding_boxes(css(".toolbar span")), 6.0)

@@ -1,11 +1,7 @@
 import ./book
+import ./helpers { with_top_row_cut_off }
 
 fn darn() -> Puzzle { book.remnants[0].puzzle() }
-
-fn with_top_row_cut_off(take work: Work) -> Work {
-  for x in 0..5 { work.cut(Edge.between(Cell { x, y: 0 }, Cell { x, y: 1 })) }
-  work
-}
 
 fn best_count(ledger: Ledger) -> Int? {
   ledger.best_rug("darn", darn()).map(rug => rug.pieces().size)
@@ -23,11 +19,11 @@ test "only a better rug replaces the best, and unfinished work never does" {
   var ledger = Ledger()
   ledger.record("darn", darn(), darn().uncut(Placement {}))
   expect best_count(ledger) is none
-  ledger.record("darn", darn(), with_top_row_cut_off(darn().solution))
+  ledger.record("darn", darn(), with_top_row_cut_off(darn()))
   expect best_count(ledger) == 3
   ledger.record("darn", darn(), darn().solution)
   expect best_count(ledger) == 2
-  ledger.record("darn", darn(), with_top_row_cut_off(darn().solution))
+  ledger.record("darn", darn(), with_top_row_cut_off(darn()))
   ledger.record("darn", darn(), darn().uncut(Placement {}))
   expect best_count(ledger) == 2
 }

@@ -1,12 +1,12 @@
 import test_tabs { BrowserTab, css, open_tab }
-import ./helpers { advice, cut_the_corner, frame_the_body, swipe }
+import ./helpers { advice, cut_the_corner, frame_the_body, path_starts, swipe }
 
 with test_tabs
 
 // Where each line or square of a mark begins, in order.
 fn marked(tab: BrowserTab, class: Str) -> List<Text> {
-  path = tab.attribute(css(".{class}"), "d") else ""
-  path.split('M').list()[1..].map(part => Text(part[..3])).sorted()
+  expect tab.count(css(".{class}")) == 1
+  path_starts(tab, ".{class}").map(start => "{start.x} {start.y}").sorted()
 }
 
 const round_the_hole: List<Text> = ["1 2", "1 2", "1 3", "1 4", "2 2", "2 4", "3 2", "3 3"]

@@ -1,8 +1,9 @@
 import json
 import random
-import test_tabs { BrowserTab, TabStorageArea, css, open_blank_tab, open_tab }
+import test_tabs { BrowserTab, TabStorageArea, css, open_tab }
 import ./helpers {
-  cloth_shown, cut_the_corner, figures, finish_the_darn, frame_the_body, span, swipe, takings,
+  cloth_shown, cut_the_corner, figures, finish_the_darn, frame_the_body, go_to, hold, one_darn,
+  open_save, press_all, price_tag, span, swipe, swipe_under_the_top_row, takings,
 }
 
 with test_tabs
@@ -11,9 +12,8 @@ test "the work is still there after a reload, but a piece in the hand goes back"
   tab = open_tab("/")
   cut_the_corner(tab)
   frame_the_body(tab)
-  tab.point_at(css("#table"), -3.5, 2.5)
-  tab.pointer_down()
-  tab.point_at(css("#table"), -6.5, 0.5)
+  hold(tab, -3.5, 2.5)
+  go_to(tab, -6.5, 0.5)
   tab.reload()
   expect span(tab, 0) == [0, 0, 5, 5] and span(tab, 1) == [-4, 2, 2, 2]
 }
@@ -49,9 +49,7 @@ test "a ledger in the local area is carried over, and left as it was" {
   elsewhere = open_tab("/", browser: "other")
   finish_the_darn(elsewhere)
   text = elsewhere.stored(:unsent, "tweed-ledger")
-  tab = open_blank_tab()
-  tab.store(:local, "tweed-ledger", text)
-  tab.visit("/")
+  tab = open_save(text else panic("nothing was saved"))
   expect tab.count(css(".ticket")) == 1
   tab.click("Start over")
   tab.reload()
@@ -78,7 +76,7 @@ test "a worse rug from another tab doesn't replace a better one, though its work
   // The second tab mustn't hear of the better rug, or it would take that up.
   second.store(:unsent, "tweed-ledger", first.stored(:unsent, "tweed-ledger"), is_heard: false)
   second.click("Cut")
-  swipe(second, [(0.0, 1.0), (5.0, 1.0)])
+  swipe_under_the_top_row(second)
   swipe(second, [(-3.5, 2.5), (1.5, 2.5)])
   second.reload()
   expect figures(second) == ["3", "2", "£57"]
@@ -132,7 +130,7 @@ test "whichever tab is played in, both show the work that's saved" {
 
     // The other tab may have been left in the middle of a cut or a move.
     if rng.below(2) == 0 { left.press("space") }
-    for key in Act.all[rng.below(Act.all.size)].keys.words() { played.press(key) }
+    press_all(played, Act.all[rng.below(Act.all.size)].keys)
     left.press("escape")
     expect cloth_shown(left) == cloth_shown(played)
   }
@@ -143,9 +141,8 @@ test "whichever tab is played in, both show the work that's saved" {
 test "work on another remnant leaves this tab its history, and the piece in its hand" {
   first = open_tab("/")
   cut_the_corner(first)
-  first.point_at(css("#table"), -8.5, 0.5)
-  first.pointer_down()
-  first.point_at(css("#table"), 0.5, 0.5)
+  hold(first, -8.5, 0.5)
+  go_to(first, 0.5, 0.5)
   swipe(open_tab("/?remnant=drawer"), [(-7.0, 0.0), (-7.0, 4.0)])
   first.pointer_up()
   expect span(first, 0) == [0, 0, 5, 5]
@@ -164,7 +161,6 @@ test "work that couldn't be saved stays on the table when another remnant is" {
 }
 
 const apology = "Some saved work couldn’t be read."
-const one_darn = "1 of 20 rugs made · £75 earned of £2,538"
 
 // Puts the number 7 where a draft's `lay` should be.
 fn spoil(tab: BrowserTab, section: Str, id: Str, is_heard: Bool = true) {
@@ -189,7 +185,7 @@ test "damage to one remnant's work costs only that, and the rest outlasts the ne
   expect tab.is_visible(apology) and tab.has_text(css("h2"), "The Drawer")
   expect figures(tab)[0] == "1"
   tab.visit("/?remnant=darn")
-  expect tab.texts(css(".ticket .price")) == ["£75"]
+  expect price_tag(tab) == ["£75"]
   tab.visit("/?remnant=about")
   expect tab.is_visible(apology)
   swipe(tab, [(-4.0, 0.0), (-4.0, 2.0)])
@@ -211,7 +207,7 @@ test "damage to a remnant's rug doesn't cost its work" {
   finish_the_darn(tab)
   spoil(tab, "rugs", "darn")
   tab.reload()
-  expect tab.texts(css(".ticket .price")) == ["£75"] and tab.is_visible(apology)
+  expect price_tag(tab) == ["£75"] and tab.is_visible(apology)
   expect takings(tab) == "0 of 20 rugs made · £0 earned of £2,538"
 }
 

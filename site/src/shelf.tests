@@ -1,8 +1,5 @@
-import json
-import test_tabs { css, open_blank_tab, open_tab }
-import ./grid { Cell, Edge }
-import ./helpers { figures, finish_the_darn }
-import ./ledger { Ledger }
+import test_tabs { css, open_tab }
+import ./helpers { figures, finish_the_darn, open_save, path_parts, save_of, with_top_row_cut_off }
 
 with test_tabs
 
@@ -12,10 +9,8 @@ test "the shelf starts with nothing made, and opens a remnant" {
   tab.click("Remnants")
   expect tab.texts(css("#takings")) == ["0 of 20 rugs made · £0 earned of £2,538"]
   expect tab.count(css(".shelf .tag")) == 0
-  drawer = tab.attribute(css(".shelf li:nth-child(2) path"), "d") else ""
-  expect drawer.split('M').list().size - 1 == 16
-    and drawer.contains("M5 1h")
-    and not drawer.contains("M1 1h")
+  drawer = path_parts(tab, ".shelf li:nth-child(2) path")
+  expect drawer.size == 16 and drawer.has("5 1h1v1h-1z") and not drawer.has("1 1h1v1h-1z")
   tab.click(css(".shelf a", showing: "Drystone Dyke"))
   expect tab.count(css("dialog")) == 0 and figures(tab) == ["1", "4", "£108"]
   tab.back()
@@ -23,18 +18,8 @@ test "the shelf starts with nothing made, and opens a remnant" {
 }
 
 test "the shelf adds up the best price of each rug" {
-  drawer = book.remnants[1].puzzle()
-  var in_three = copy drawer.solution
-  for x in 0..4 {
-    in_three.cut(Edge.between(Cell { x, y: 0 }, Cell { x, y: 1 }))
-  }
-
-  var ledger = Ledger()
-  ledger.record("drawer", drawer, in_three)
-
-  tab = open_blank_tab()
-  tab.store(:local, "tweed-ledger", json.encode(ledger))
-  tab.visit("/?remnant=darn")
+  drawer = book.remnants[1]
+  tab = open_save(save_of(drawer, with_top_row_cut_off(drawer.puzzle())), address: "/?remnant=darn")
   finish_the_darn(tab)
   tab.click("Start over")
   tab.click("Remnants")
@@ -45,12 +30,8 @@ test "the shelf adds up the best price of each rug" {
 }
 
 test "the last rug leads back to the shelf" {
-  var ledger = Ledger()
-  laird = book.remnants[19].puzzle()
-  ledger.record("laird", laird, laird.solution)
-  tab = open_blank_tab()
-  tab.store(:local, "tweed-ledger", json.encode(ledger))
-  tab.visit("/")
+  laird = book.remnants[19]
+  tab = open_save(save_of(laird, laird.puzzle().solution))
   tab.click("See your rugs")
   expect tab.texts(css(".shelf .tag")) == ["£192"]
 }

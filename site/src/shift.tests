@@ -2,18 +2,13 @@ import test_tabs { BrowserTab, css, open_tab }
 import ./bench { Bench }
 import ./book
 import ./helpers {
-  Toss, slit, tossed, advice, cut_the_corner, figures, frame_the_body, lay_the_strip_and_patch,
-  patterned, press_all, promise, span, swipe,
+  Toss, advice, caption, cut_the_corner, figures, frame_the_body, go_to, hold,
+  lay_the_strip_and_patch, patterned, press_all, price_tag, slit, span, swipe, tossed,
 }
 import ./point { Point }
 
 fn spans(tab: BrowserTab, side: Int = 5) -> List<List<Int>> {
   List.filled_by(tab.count(css(".piece")), piece => span(tab, piece, side: side))
-}
-
-fn hold(tab: BrowserTab, x: F64, y: F64) {
-  tab.point_at(css("#table"), x, y)
-  tab.pointer_down()
 }
 
 test "both halves of the Peat Stack are shifted out of a dead end, in one step" with test_tabs {
@@ -47,10 +42,10 @@ fn with_the_darn_too_far_left() -> BrowserTab {
 test "a rug that's shifted into the square is sewn when it's let go" with test_tabs {
   tab = with_the_darn_too_far_left()
   hold(tab, 4.5, 2.5)
-  tab.point_at(css("#table"), 5.5, 2.5)
+  go_to(tab, 5.5, 2.5)
   expect tab.count(css(".ticket")) == 0 and tab.count(css(".chosen")) == 2
   tab.pointer_up()
-  expect tab.texts(css(".ticket .price")) == ["£75"]
+  expect price_tag(tab) == ["£75"]
 }
 
 test "a finger shifts the cloth, unless the touch is interrupted" with test_tabs {
@@ -63,7 +58,7 @@ test "a finger shifts the cloth, unless the touch is interrupted" with test_tabs
   tab.finger_down(css("#table"), 4.5, 2.5)
   tab.finger_move(css("#table"), 5.5, 2.5)
   tab.finger_up()
-  expect tab.texts(css(".ticket .price")) == ["£75"]
+  expect price_tag(tab) == ["£75"]
 }
 
 test "a piece with no cell in the square stays, and is overlapped" with test_tabs {
@@ -92,11 +87,11 @@ test "R turns the carried pieces together, about the square that's held" with te
   hold(tab, 2.5, 1.5)
   tab.press("r")
   expect spans(tab) == [laid_out[0], [3, -1, 1, 5], [0, 0, 2, 2]]
-  tab.point_at(css("#table"), 3.5, 2.5)
+  go_to(tab, 3.5, 2.5)
   tab.pointer_up()
   expect spans(tab) == [laid_out[0], [4, 0, 1, 5], [1, 1, 2, 2]] and patterned(tab) == 16
   tab.click("From here")
-  expect promise(tab).starts_with("From here it can be made in 3 pieces, for £57.")
+  expect caption(tab).starts_with("From here it can be made in 3 pieces, for £57.")
 }
 
 test "so does Turn, once for each press, whatever holds the cloth" with test_tabs {
@@ -117,7 +112,7 @@ test "so does Turn, once for each press, whatever holds the cloth" with test_tab
     else => {
       hold(tab, 2.5, 1.5)
       tab.press_in("Turn", "enter")
-      tab.point_at(css("#table"), 3.5, 2.5)
+      go_to(tab, 3.5, 2.5)
       tab.pointer_up()
     }
   }
@@ -128,7 +123,7 @@ test "so does Turn, once for each press, whatever holds the cloth" with test_tab
 test "carried pieces aren't laid, and a shift that's given up leaves no trace" with test_tabs {
   tab = with_the_strip_and_patch()
   hold(tab, 2.5, 1.5)
-  tab.point_at(css("#table"), 2.5, 2.5)
+  go_to(tab, 2.5, 2.5)
   expect spans(tab) == [laid_out[0], [0, 1, 5, 1], [1, 3, 2, 2]] and patterned(tab) == 0
   tab.press(each("escape", "ctrl+z", "c"))
   tab.pointer_up()
@@ -140,12 +135,12 @@ test "carried pieces aren't laid, and a shift that's given up leaves no trace" w
 test "F gives a shift up, and plans from where the cloth lay" with test_tabs {
   tab = with_the_strip_and_patch()
   hold(tab, 2.5, 1.5)
-  tab.point_at(css("#table"), 2.5, 2.5)
+  go_to(tab, 2.5, 2.5)
   expect tab.is_disabled("From here")
   tab.press("f")
   tab.pointer_up()
   expect spans(tab) == laid_out
-  expect promise(tab) == "From here it can be made in 3 pieces, for £57."
+  expect caption(tab) == "From here it can be made in 3 pieces, for £57."
 }
 
 test "only a shift that changes the cloth rubs out the chalk, and the keys can make one"
@@ -160,12 +155,12 @@ test "only a shift that changes the cloth rubs out the chalk, and the keys can m
   swipe(tab, [(-4.5, 2.5), (-5.5, 2.5)])
   swipe(tab, [(1.5, 1.5), (0.5, 1.5), (1.5, 1.5)])
   expect spans(tab, side: 6) == [[0, 0, 8, 6]] and tab.count(css(".picked, .place")) == 2
-  expect promise(tab) == "From here it can be made in 3 pieces, for £83."
+  expect caption(tab) == "From here it can be made in 3 pieces, for £83."
 
   // The cursor starts at -10, 0.
   press_all(tab, "right ".repeat(11) + "down space left space")
   expect spans(tab, side: 6) == [[-1, 0, 8, 6]] and advice(tab) == "8 squares are still bare."
-  expect tab.count(css(".chalk")) == 0 and promise(tab) == ""
+  expect tab.count(css(".chalk")) == 0 and caption(tab) == ""
 }
 
 // A plain model, which knows the carried cloth only by its squares, and moves it a square at a
@@ -305,7 +300,7 @@ test "pieces stop together at the mat's edge, and aren't turned if they're too l
   hold(tab, 2.5, 2.5)
   tab.press("r")
   expect spans(tab) == [[-4, 0, 5, 5], [4, 2, 2, 2]]
-  tab.point_at(css("#table"), 6.5, 5.5)
+  go_to(tab, 6.5, 5.5)
   tab.pointer_up()
   tab.reload()
   expect spans(tab) == [[-3, 1, 5, 5], [5, 3, 2, 2]]

@@ -1,8 +1,10 @@
 import test_tabs { css, open_tab }
 import ./book
 import ./grid { Turn }
-import ./helpers { Toss, advice, cut_the_corner, frame_the_body, lay_the_strip_and_patch }
-import ./helpers { patterned, swipe, tossed }
+import ./helpers {
+  Toss, advice, cut_the_corner, frame_the_body, hold, lay_the_strip_and_patch, patterned, swipe,
+  tossed,
+}
 
 // Tries every way that an uncut cloth could lie, and goes by the eye alone.
 fn cloth_that_shows(laid: [Patch], sett: Sett) -> Placement? {
@@ -56,8 +58,7 @@ test "pieces that don't touch have to share a pattern too" with test_tabs {
 test "a piece that's being carried isn't laid" with test_tabs {
   tab = open_tab("/")
   lay_the_strip_and_patch(tab)
-  tab.point_at(css("#table"), 2.5, 2.5)
-  tab.pointer_down()
+  hold(tab, 2.5, 2.5)
   expect patterned(tab) == 20 and advice(tab) == "16 squares are still bare."
   tab.press("escape")
   expect patterned(tab) == 0

@@ -1,6 +1,8 @@
 import random
 import test_tabs { BrowserTab, css, open_tab, wait }
-import ./helpers { advice, cut_the_corner, figures, finish_the_darn, press_all, span, swipe }
+import ./helpers {
+  advice, cut_the_corner, figures, finish_the_darn, go_to, hold, press_all, price_tag, span, swipe,
+}
 
 with test_tabs
 
@@ -13,7 +15,7 @@ test "a whole rug can be made with the keyboard alone" {
   expect figures(tab)[0] == "2"
   press_all(tab, "up up space right right right right right space")
   press_all(tab, "left ".repeat(10) + "space " + "right ".repeat(9) + "enter")
-  expect tab.texts(css(".ticket .price")) == ["£75"]
+  expect price_tag(tab) == ["£75"]
 }
 
 test "Escape gives up a cut, and so does leaving the table" {
@@ -35,8 +37,7 @@ test "Space puts a piece down without turning it" {
 test "a piece can be turned while it's carried, and Escape takes all of that back" {
   tab = open_tab("/")
   tab.press("m")
-  tab.point_at(css("#table"), -6.5, 1.5)
-  tab.pointer_down()
+  hold(tab, -6.5, 1.5)
   tab.press("r")
   expect span(tab, 0)[2..] == [5, 7]
   tab.press("escape")
@@ -83,7 +84,7 @@ test "a rug that's turned into the square at the mat's edge stays there when it'
   expect span(tab, 0) == [0, 0, 5, 5] and advice(tab).starts_with("A perfect match.")
   tab.press("space")
   wait(2s)
-  expect span(tab, 0) == [0, 0, 5, 5] and tab.texts(css(".ticket .price")) == ["£75"]
+  expect span(tab, 0) == [0, 0, 5, 5] and price_tag(tab) == ["£75"]
 }
 
 test "the arrows go on from where turns have slid a piece" {
@@ -99,13 +100,12 @@ test "the arrows go on from where turns have slid a piece" {
 test "so does the mouse" {
   tab = open_tab("/")
   tab.press("m")
-  tab.point_at(css("#table"), -8.5, 0.5)
-  tab.pointer_down()
+  hold(tab, -8.5, 0.5)
   press_all(tab, "r r r r")
   expect span(tab, 0) == [-4, 1, 7, 5]
-  tab.point_at(css("#table"), -8.48, 0.5)
+  go_to(tab, -8.48, 0.5)
   expect span(tab, 0) == [-4, 1, 7, 5]
-  tab.point_at(css("#table"), -7.5, 0.5)
+  go_to(tab, -7.5, 0.5)
   tab.pointer_up()
   expect span(tab, 0) == [-3, 1, 7, 5]
 }

@@ -1,7 +1,7 @@
 import test_tabs { BrowserTab, css, open_tab, wait }
-import ./grid { Cell, Edge }
 import ./helpers {
-  advice, cut_the_corner, figures, finish_the_darn, frame_the_body, span, swipe, takings,
+  advice, cut_the_corner, figures, finish_the_darn, frame_the_body, go_to, hold, one_darn,
+  price_tag, span, swipe, swipe_under_the_top_row, takings, with_top_row_cut_off,
 }
 
 with test_tabs
@@ -24,7 +24,7 @@ test "a rug with an extra piece earns less, and can be cut again" {
   cut_the_corner(tab)
   frame_the_body(tab)
   tab.click("Cut")
-  swipe(tab, [(0.0, 1.0), (5.0, 1.0)])
+  swipe_under_the_top_row(tab)
   swipe(tab, [(-3.5, 2.5), (1.5, 2.5)])
   wait(2s)
   expect tab.texts(css(".ticket p")) == ["£57", "Made in 3 pieces. In 2 it would fetch £75."]
@@ -36,9 +36,8 @@ test "a rug isn't sewn until the last piece is let go, and then can't be moved" 
   tab = open_tab("/")
   cut_the_corner(tab)
   frame_the_body(tab)
-  tab.point_at(css("#table"), -3.5, 2.5)
-  tab.pointer_down()
-  tab.point_at(css("#table"), 1.5, 2.5)
+  hold(tab, -3.5, 2.5)
+  go_to(tab, 1.5, 2.5)
   expect tab.count(css(".ticket")) == 0
   tab.pointer_up()
   swipe(tab, [(1.5, 2.5), (4.5, 0.5)])
@@ -65,13 +64,6 @@ test "the seams fade again on the next rug, though they were shown on the last" 
   expect tab.count(css(".seamless .rug")) == 1
 }
 
-const full_price = "1 of 20 rugs made · £75 earned of £2,538"
-
-fn price_tag(tab: BrowserTab) -> List<Text> { tab.texts(css(".ticket .price")) }
-
-// This goes along the foot of the rug's top row.
-fn swipe_across(tab: BrowserTab) { swipe(tab, [(0.0, 1.0), (5.0, 1.0)]) }
-
 fn with_the_darn_unpicked() -> BrowserTab {
   tab = open_tab("/")
   finish_the_darn(tab)
@@ -84,14 +76,14 @@ test "a needless cut can be unpicked and mended after a reload, for the full pri
   cut_the_corner(tab)
   frame_the_body(tab)
   tab.click("Cut")
-  swipe_across(tab)
+  swipe_under_the_top_row(tab)
   swipe(tab, [(-3.5, 2.5), (1.5, 2.5)])
   tab.reload()
   expect price_tag(tab) == ["£57"] and figures(tab)[0] == "3"
   tab.click("Unpick")
-  swipe_across(tab)
+  swipe_under_the_top_row(tab)
   expect tab.texts(css(".ticket p")) == ["£75", "Made in 2 pieces, right on target."]
-  expect takings(tab) == full_price
+  expect takings(tab) == one_darn
 }
 
 test "unpicking shows the stitches and gives back the tools, and moves nothing" {
@@ -114,32 +106,32 @@ test "unpicking shows the stitches and gives back the tools, and moves nothing" 
 test "a cut leaves the rug unpicked, so its new piece can be carried off" {
   tab = with_the_darn_unpicked()
   tab.click("Cut")
-  swipe_across(tab)
-  expect figures(tab)[0] == "3" and price_tag(tab).is_empty() and takings(tab) == full_price
+  swipe_under_the_top_row(tab)
+  expect figures(tab)[0] == "3" and price_tag(tab).is_empty() and takings(tab) == one_darn
   swipe(tab, [(2.5, 0.5), (-5.5, 0.5)])
   expect span(tab, 1) == [-8, 0, 5, 1] and not tab.is_visible("Sew it up")
-  expect advice(tab) == "5 squares are still bare." and takings(tab) == full_price
+  expect advice(tab) == "5 squares are still bare." and takings(tab) == one_darn
   swipe(tab, [(-5.5, 0.5), (2.5, 0.5)])
-  expect price_tag(tab) == ["£57"] and takings(tab) == full_price
+  expect price_tag(tab) == ["£57"] and takings(tab) == one_darn
 }
 
 test "a rug that's sewn up with an extra cut is priced lower, and the shelf keeps the better one" {
   tab = with_the_darn_unpicked()
   tab.click("Cut")
-  swipe_across(tab)
+  swipe_under_the_top_row(tab)
   tab.click("Sew it up")
-  expect price_tag(tab) == ["£57"] and takings(tab) == full_price
+  expect price_tag(tab) == ["£57"] and takings(tab) == one_darn
   tab.click("Unpick")
   tab.reload()
-  expect price_tag(tab) == ["£57"] and takings(tab) == full_price
+  expect price_tag(tab) == ["£57"] and takings(tab) == one_darn
 }
 
 test "Undo and Redo sew an unpicked rug, and a stroke that changes nothing doesn't" {
   tab = with_the_darn_unpicked()
-  swipe_across(tab)
+  swipe_under_the_top_row(tab)
   expect price_tag(tab).is_empty()
   tab.click("Cut")
-  swipe_across(tab)
+  swipe_under_the_top_row(tab)
   tab.click("Undo")
   expect price_tag(tab) == ["£75"]
   tab.click("Unpick")
@@ -167,12 +159,8 @@ test "work on another remnant, in another tab, leaves this rug unpicked" {
 // No remnant in the book is known to be beatable, so this one's target is needlessly high.
 fn wasteful() -> Puzzle {
   puzzle = book.remnants[0].puzzle()
-  var solution = copy puzzle.solution
-  for x in 0..5 {
-    solution.cut(Edge.between(Cell { x, y: 0 }, Cell { x, y: 1 }))
-  }
-
-  Puzzle.solved_by(solution, puzzle.side, puzzle.sett) else panic("it's still a rug")
+  Puzzle.solved_by(with_top_row_cut_off(puzzle), puzzle.side, puzzle.sett)
+    else panic("it's still a rug")
 }
 
 expect verdict(wasteful(), 2) == "Only 2 pieces. You’ve beaten the mill’s own cutter."

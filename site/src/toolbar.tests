@@ -1,6 +1,6 @@
 import test_tabs { BrowserTab, css, open_tab }
 import ./commands
-import ./helpers { cloth_shown, press_all, promise, span, swipe }
+import ./helpers { caption, cloth_shown, press_all, span, swipe }
 
 with test_tabs
 
@@ -11,7 +11,7 @@ test "a click on Undo only gives up a drag that the keyboard holds" {
   press_all(tab, "f m " + "right ".repeat(11) + "down space left")
   tab.click("Undo")
   expect span(tab, 0, side: 6) == [0, 0, 8, 6] and tab.count(css(".picked, .place")) == 2
-  expect promise(tab) == "From here it can be made in 3 pieces, for £83."
+  expect caption(tab) == "From here it can be made in 3 pieces, for £83."
   tab.click("Undo")
   expect span(tab, 0, side: 6) == [-10, 0, 8, 6]
 }
@@ -72,7 +72,7 @@ test "whatever the keyboard holds, each button that's on does just what its key 
 test "a button that's off gives up the keyboard's drag, as its key does, and changes nothing" {
   tab = open_tab("/")
   tab.press("m")
-  before = (cloth_shown(tab), promise(tab))
+  before = (cloth_shown(tab), caption(tab))
   press_all(tab, "space right right")
   label = each("Undo", "Redo", "From here")
   expect tab.is_disabled(label)
@@ -80,5 +80,5 @@ test "a button that's off gives up the keyboard's drag, as its key does, and cha
   tab.point_at(css(".toolbar"), button.x - bar.x + 10.0, button.y - bar.y + 10.0)
   tab.pointer_down()
   tab.pointer_up()
-  expect (cloth_shown(tab), promise(tab)) == before and tab.count(css("#table.busy")) == 0
+  expect (cloth_shown(tab), caption(tab)) == before and tab.count(css("#table.busy")) == 0
 }

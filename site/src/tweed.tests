@@ -1,9 +1,7 @@
-import json
-import test_tabs { css, open_blank_tab, open_tab }
+import test_tabs { css, open_tab }
 import ./book
 import ./grid { Cell }
-import ./helpers { cut_the_corner, finish_the_darn, swipe }
-import ./ledger { Ledger }
+import ./helpers { cut_the_corner, finish_the_darn, open_save, save_of, swipe }
 import ./work { Work }
 
 with test_tabs
@@ -48,12 +46,7 @@ test "a rug that's made all sideways passes, and is drawn over the frame" {
     (patch.cell, Placement.putting(patch.cell, square, patch.placement.turn.next()))
   })
 
-  var ledger = Ledger()
-  ledger.record("darn", puzzle, Work(lay))
-
-  tab = open_blank_tab()
-  tab.store(:local, "tweed-ledger", json.encode(ledger))
-  tab.visit("/")
+  tab = open_save(save_of(book.remnants[0], Work(lay)))
   (rug, frame) = (tab.bounding_box(css(".rug")), tab.bounding_box(css(".frame")))
   expect (rug.x - frame.x).abs() + (rug.y - frame.y).abs() < 1.0
 }
