@@ -1,18 +1,10 @@
 import ./book
 import ./grid { Placement }
-
-// The first remnant lies from x = -9 to -3, and its spare corner is the four squares from -4, 2.
-fn plain_darn() -> Bench { Bench(book.remnants[0].puzzle()) }
-
-fn Bench.swipe(edit self, from: (F64, F64), to: (F64, F64)) {
-  @press(Point { x: from.0, y: from.1 })
-  @drag(Point { x: to.0, y: to.1 })
-  @release()
-}
+import ./hand { plain_darn, swipe }
 
 fn with_corner_cut() -> Bench {
   var bench = plain_darn()
-  bench.swipe((-4.0, 2.0), (-4.0, 4.0))
+  swipe(edit bench, (-4.0, 2.0), (-4.0, 4.0))
   bench
 }
 
@@ -20,15 +12,15 @@ const corner = Cell { x: 5, y: 2 }
 
 test "the shears stay in hand until a piece comes free, which is then chosen" {
   var bench = plain_darn()
-  bench.swipe((-4.0, 2.0), (-4.0, 3.0))
+  swipe(edit bench, (-4.0, 2.0), (-4.0, 3.0))
   expect bench.tool == :cut and bench.work.cuts.size == 1
-  bench.swipe((-4.0, 3.0), (-4.0, 4.0))
+  swipe(edit bench, (-4.0, 3.0), (-4.0, 4.0))
   expect bench.tool == :move and bench.work.piece_with(corner).any(cell => cell == bench.chosen)
 }
 
 test "undoing a cut brings back the shears, and undoing a move doesn't" {
   var bench = with_corner_cut()
-  bench.swipe((-3.5, 2.5), (1.5, 2.5))
+  swipe(edit bench, (-3.5, 2.5), (1.5, 2.5))
   bench.undo()
   expect bench.tool == :move
   bench.undo()
@@ -52,15 +44,15 @@ test "a drag moves one piece by whole squares, and is one step to undo" {
 
 test "a tap turns a piece about the square that's tapped, and a short drag doesn't" {
   var bench = with_corner_cut()
-  bench.swipe((-3.5, 2.5), (-3.1, 2.5))
+  swipe(edit bench, (-3.5, 2.5), (-3.1, 2.5))
   expect bench.work.lay[corner].turn == :upright
-  bench.swipe((-3.5, 2.5), (-3.4, 2.5))
+  swipe(edit bench, (-3.5, 2.5), (-3.4, 2.5))
   expect bench.work.lay[corner] == Placement.putting(corner, Cell { x: -4, y: 2 }, :quarter)
 }
 
 test "a small piece is picked from on top of a large one" {
   var bench = with_corner_cut()
-  bench.swipe((-8.5, 0.5), (-4.5, 2.5))
+  swipe(edit bench, (-8.5, 0.5), (-4.5, 2.5))
   bench.press(Point { x: -3.5, y: 2.5 })
   expect bench.chosen == corner
 }
@@ -167,7 +159,7 @@ test "undo and redo walk along a plain list of how the cloth has lain" (acts: Li
     match act {
       :slice(tool, y) => {
         bench.choose_tool(tool)
-        bench.swipe((-9.0, F64(y)), (5.0, F64(y)))
+        swipe(edit bench, (-9.0, F64(y)), (5.0, F64(y)))
       }
       :carry(which, x) => {
         bench.lift(which, x)
@@ -229,7 +221,7 @@ test "an unpicked rug stays so until it's sewn up, or changed by anything but a 
       :sew_up => bench.sew_up()
       :slice(tool, y) => {
         bench.choose_tool(tool)
-        bench.swipe((0.0, F64(y)), (5.0, F64(y)))
+        swipe(edit bench, (0.0, F64(y)), (5.0, F64(y)))
       }
       :slide(x) => {
         bench.lift(0, x)

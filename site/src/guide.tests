@@ -2,26 +2,11 @@ import random
 import ./bench { Bench }
 import ./book
 import ./dead_end { is_dead_end }
+import ./hand { drag_between, plain_darn, snip, swipe }
 import ./helpers { Toss, as_in_the_book, slit, tossed }
 import ./mat { Mat }
 import ./point { Point }
 import ./survey { Survey }
-
-fn drag_between(edit bench: Bench, from: Point, to: Point) {
-  bench.press(from)
-  bench.drag(to)
-  bench.release()
-}
-
-fn swipe(edit bench: Bench, from: (F64, F64), to: (F64, F64)) {
-  drag_between(edit bench, Point { x: from.0, y: from.1 }, Point { x: to.0, y: to.1 })
-}
-
-fn snip(edit bench: Bench, cut: Edge) {
-  line = Edge.between(bench.work.square_of(cut.first), bench.work.square_of(cut.second))
-  end = if line.is_level() { line.second.right() } else { line.second.below() }
-  drag_between(edit bench, Point.at(line.second), Point.at(end))
-}
 
 // Does as the chalk says, with the tools that it's handed, and by what a player can see.
 fn follow(edit bench: Bench, seed: u8) {
@@ -145,7 +130,7 @@ test "asking again partway through a piece never raises the count" (
 
 // The Darn's body is in the frame, with a slit at its top, and the patch hangs from 5, 2 to 7, 4.
 fn chalked_darn() -> Bench {
-  var bench = Bench(book.remnants[0].puzzle())
+  var bench = plain_darn()
   swipe(edit bench, (-8.0, 0.0), (-8.0, 1.0))
   bench.choose_tool(:move)
   swipe(edit bench, (-8.5, 0.5), (0.5, 0.5))

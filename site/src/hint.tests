@@ -2,7 +2,8 @@ import random
 import test_tabs { BrowserTab, css, open_tab }
 import ./bench { Bench }
 import ./book
-import ./grid { Cell, Edge }
+import ./grid { Cell }
+import ./hand { drag_between, snip }
 import ./helpers { figures, frame_the_body, path, path_parts, span, swipe, tool }
 import ./point { Point }
 
@@ -71,12 +72,6 @@ test "a piece that's cut off away from the chalk is ready to be moved" with test
   expect figures(tab)[0] == "2" and tool(tab) == ["Move"]
 }
 
-fn drag_between(edit bench: Bench, from: Point, to: Point) {
-  bench.press(from)
-  bench.drag(to)
-  bench.release()
-}
-
 // Each piece is taken by a cell that no other piece is lying on, as a player would have to.
 fn lay_as_solved(edit bench: Bench, piece: [Cell]) {
   wanted = copy bench.puzzle.solution.lay[piece[0]]
@@ -90,13 +85,6 @@ fn lay_as_solved(edit bench: Bench, piece: [Cell]) {
   way = wanted.square_of(cell).minus(bench.work.square_of(cell))
   bench.drag(Point.middle_of(pressed.plus(way)))
   bench.release()
-}
-
-// The cloth has to be lying upright.
-fn snip(edit bench: Bench, cut: Edge) {
-  start = bench.work.square_of(cut.second)
-  end = if cut.is_level() { start.right() } else { start.below() }
-  drag_between(edit bench, Point.at(start), Point.at(end))
 }
 
 test "a hand that follows the chalk, in any order, makes every rug in its target number of pieces" {
