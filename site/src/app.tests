@@ -12,19 +12,6 @@ test "the page opens on the first remnant, in one piece" {
   for label in ["Turn", "Undo", "Redo", "Start over"] { expect tab.is_disabled(label) }
 }
 
-test "a piece is cut off, carried and turned" {
-  tab = open_tab("/")
-  swipe(tab, [(-9.0, 1.0), (-4.0, 1.0)])
-  expect figures(tab) == ["2", "2", "£75"]
-  expect tab.attribute("Move", "aria-pressed") == "true"
-  swipe(tab, [(-6.5, 0.5), (2.5, 2.5)])
-  expect span(tab, 1) == [0, 2, 5, 1] and span(tab, 0) == [-9, 1, 7, 4]
-  swipe(tab, [(2.5, 2.5)])
-  expect span(tab, 1) == [2, 0, 1, 5]
-  tab.click("Turn")
-  expect span(tab, 1) == [0, 2, 5, 1]
-}
-
 test "each extra piece lowers the price, and mending brings it back" {
   tab = open_tab("/")
   cut_the_corner(tab)
@@ -45,19 +32,6 @@ test "starting over can be undone" {
   expect figures(tab)[0] == "2"
   tab.click("Redo")
   expect figures(tab)[0] == "1"
-}
-
-test "a second finger does nothing, and an interrupted touch puts the piece back" {
-  tab = open_tab("/")
-  cut_the_corner(tab)
-  tab.finger_down(css("#table"), -3.5, 2.5)
-  tab.finger_move(css("#table"), 0.5, 0.5)
-  tab.finger_down(css("#table"), -8.5, 0.5, finger: 2)
-  tab.finger_move(css("#table"), -7.5, 1.5, finger: 2)
-  tab.finger_up(finger: 2)
-  expect span(tab, 1) == [0, 0, 2, 2] and span(tab, 0) == [-9, 0, 5, 5]
-  tab.cancel_touch()
-  expect span(tab, 1) == [-4, 2, 2, 2]
 }
 
 test "a dot shows where a cut would start" {

@@ -1,14 +1,5 @@
 import ./book
-import ./grid { Placement }
-import ./hand { plain_darn, swipe }
-
-fn with_corner_cut() -> Bench {
-  var bench = plain_darn()
-  swipe(edit bench, (-4.0, 2.0), (-4.0, 4.0))
-  bench
-}
-
-const corner = Cell { x: 5, y: 2 }
+import ./hand { corner, lift, plain_darn, swipe, with_corner_cut }
 
 test "the shears stay in hand until a piece comes free, which is then chosen" {
   var bench = plain_darn()
@@ -25,36 +16,6 @@ test "undoing a cut brings back the shears, and undoing a move doesn't" {
   expect bench.tool == :move
   bench.undo()
   expect bench.tool == :cut
-}
-
-test "a drag moves one piece by whole squares, and is one step to undo" {
-  var bench = with_corner_cut()
-  before = copy bench.work
-  bench.press(Point { x: -3.9, y: 2.5 })
-  bench.drag(Point { x: -1.0, y: 0.0 })
-  bench.drag(Point { x: 1.3, y: 2.9 })
-  bench.release()
-  expect bench.work.square_of(corner) == Cell { x: 1, y: 2 }
-  expect bench.work.square_of(Cell { x: 0, y: 0 }) == Cell { x: -9, y: 0 }
-  bench.undo()
-  expect bench.work == before
-  bench.redo()
-  expect bench.work.square_of(corner) == Cell { x: 1, y: 2 }
-}
-
-test "a tap turns a piece about the square that's tapped, and a short drag doesn't" {
-  var bench = with_corner_cut()
-  swipe(edit bench, (-3.5, 2.5), (-3.1, 2.5))
-  expect bench.work.lay[corner].turn == :upright
-  swipe(edit bench, (-3.5, 2.5), (-3.4, 2.5))
-  expect bench.work.lay[corner] == Placement.putting(corner, Cell { x: -4, y: 2 }, :quarter)
-}
-
-test "a small piece is picked from on top of a large one" {
-  var bench = with_corner_cut()
-  swipe(edit bench, (-8.5, 0.5), (-4.5, 2.5))
-  bench.press(Point { x: -3.5, y: 2.5 })
-  expect bench.chosen == corner
 }
 
 test "a gesture that's interrupted leaves no trace" {
@@ -117,23 +78,6 @@ test "whatever the hand does, all of the cloth stays on the mat" (which: u8, ste
   expect bench.work == start
 }
 
-// Saved work that's off the mat isn't believed, so it would be lost at the next visit.
-test "every remnant stays on the mat when it's pushed into any corner, at any turn" {
-  for remnant in book.remnants {
-    var bench = Bench(remnant.puzzle())
-    bench.lift(0, 0)
-    for (x, y) in [(-99.0, -99.0), (99.0, -99.0), (99.0, 99.0), (-99.0, 99.0)] {
-      for _ in 0..4 {
-        bench.drag(Point { x: -x, y: -y })
-        bench.drag(Point { x, y })
-        expect bench.work.patches().all(patch => bench.mat.area.has(patch.square))
-        bench.turn()
-        expect bench.work.patches().all(patch => bench.mat.area.has(patch.square))
-      }
-    }
-  }
-}
-
 type Across = Int where 0 <= it <= 4
 
 // Each of these is a whole gesture, at a place where it's likely to do something.
@@ -146,12 +90,6 @@ type Act =
   | undo
   | redo
 
-fn Bench.lift(edit self, which: u8, x: Across) {
-  @choose_tool(:move)
-  @press(Point.middle_of(@work.square_of(@work.lay.key_at(Int(which) % @work.lay.size))))
-  @drag(Point.middle_of(Cell { x, y: 2 }))
-}
-
 test "undo and redo walk along a plain list of how the cloth has lain" (acts: List<Act>) {
   var bench = with_corner_cut()
   var versions: List<Work> = [plain_darn().work, bench.work], at = 1
@@ -162,11 +100,11 @@ test "undo and redo walk along a plain list of how the cloth has lain" (acts: Li
         swipe(edit bench, (-9.0, F64(y)), (5.0, F64(y)))
       }
       :carry(which, x) => {
-        bench.lift(which, x)
+        lift(edit bench, which, x)
         bench.release()
       }
       :carry_and_give_up(which, x) => {
-        bench.lift(which, x)
+        lift(edit bench, which, x)
         bench.turn()
         bench.cancel()
         expect bench.work == versions[at]
@@ -224,7 +162,7 @@ test "an unpicked rug stays so until it's sewn up, or changed by anything but a 
         swipe(edit bench, (0.0, F64(y)), (5.0, F64(y)))
       }
       :slide(x) => {
-        bench.lift(0, x)
+        lift(edit bench, 0, x)
         bench.drag(Point.middle_of(Cell { x: x % 2, y: 0 }))
         bench.release()
       }

@@ -1,17 +1,17 @@
-import test_tabs { BrowserTab, css, open_tab }
-import ./bench { Bench }
-import ./book
+// Shifting all of the laid cloth at once. drag.tests compares a shift with a plain model.
+import test_tabs { BrowserTab, css, open_tab, wait }
 import ./helpers {
-  Toss, advice, caption, cut_the_corner, figures, frame_the_body, go_to, hold,
-  lay_the_strip_and_patch, patterned, press_all, price_tag, slit, span, swipe, tossed,
+  advice, caption, cut_the_corner, figures, frame_the_body, go_to, hold, lay_the_strip_and_patch,
+  patterned, press_all, price_tag, span, swipe,
 }
-import ./point { Point }
+
+with test_tabs
 
 fn spans(tab: BrowserTab, side: Int = 5) -> List<List<Int>> {
   List.filled_by(tab.count(css(".piece")), piece => span(tab, piece, side: side))
 }
 
-test "both halves of the Peat Stack are shifted out of a dead end, in one step" with test_tabs {
+test "both halves of the Peat Stack are shifted out of a dead end, in one step" {
   tab = open_tab("/?remnant=peat")
   tab.click("Move")
   frame_the_body(tab)
@@ -39,7 +39,7 @@ fn with_the_darn_too_far_left() -> BrowserTab {
   tab
 }
 
-test "a rug that's shifted into the square is sewn when it's let go" with test_tabs {
+test "a rug that's shifted into the square is sewn when it's let go" {
   tab = with_the_darn_too_far_left()
   hold(tab, 4.5, 2.5)
   go_to(tab, 5.5, 2.5)
@@ -48,7 +48,7 @@ test "a rug that's shifted into the square is sewn when it's let go" with test_t
   expect price_tag(tab) == ["£75"]
 }
 
-test "a finger shifts the cloth, unless the touch is interrupted" with test_tabs {
+test "a finger shifts the cloth, unless the touch is interrupted" {
   tab = with_the_darn_too_far_left()
   tab.finger_down(css("#table"), 4.5, 2.5)
   tab.finger_move(css("#table"), 5.5, 2.5)
@@ -61,7 +61,7 @@ test "a finger shifts the cloth, unless the touch is interrupted" with test_tabs
   expect price_tag(tab) == ["£75"]
 }
 
-test "a piece with no cell in the square stays, and is overlapped" with test_tabs {
+test "a piece with no cell in the square stays, and is overlapped" {
   tab = open_tab("/")
   tab.click("Move")
   frame_the_body(tab)
@@ -82,7 +82,7 @@ fn with_the_strip_and_patch() -> BrowserTab {
   tab
 }
 
-test "R turns the carried pieces together, about the square that's held" with test_tabs {
+test "R turns the carried pieces together, about the square that's held" {
   tab = with_the_strip_and_patch()
   hold(tab, 2.5, 1.5)
   tab.press("r")
@@ -94,7 +94,7 @@ test "R turns the carried pieces together, about the square that's held" with te
   expect caption(tab).starts_with("From here it can be made in 3 pieces, for £57.")
 }
 
-test "so does Turn, once for each press, whatever holds the cloth" with test_tabs {
+test "the Turn button turns a shift once for each press, whatever holds the cloth" {
   tab = with_the_strip_and_patch()
   match each("a finger", "the keys", "the mouse") {
     "a finger" => {
@@ -120,7 +120,7 @@ test "so does Turn, once for each press, whatever holds the cloth" with test_tab
   expect spans(tab) == [laid_out[0], [4, 0, 1, 5], [1, 1, 2, 2]] and patterned(tab) == 16
 }
 
-test "carried pieces aren't laid, and a shift that's given up leaves no trace" with test_tabs {
+test "carried pieces aren't laid, and a shift that's given up leaves no trace" {
   tab = with_the_strip_and_patch()
   hold(tab, 2.5, 1.5)
   go_to(tab, 2.5, 2.5)
@@ -132,7 +132,7 @@ test "carried pieces aren't laid, and a shift that's given up leaves no trace" w
   expect spans(tab) == [laid_out[0], laid_out[1], [-4, 2, 2, 2]]
 }
 
-test "F gives a shift up, and plans from where the cloth lay" with test_tabs {
+test "F gives a shift up, and plans from where the cloth lay" {
   tab = with_the_strip_and_patch()
   hold(tab, 2.5, 1.5)
   go_to(tab, 2.5, 2.5)
@@ -143,8 +143,7 @@ test "F gives a shift up, and plans from where the cloth lay" with test_tabs {
   expect caption(tab) == "From here it can be made in 3 pieces, for £57."
 }
 
-test "only a shift that changes the cloth rubs out the chalk, and the keys can make one"
-    with test_tabs {
+test "only a shift that changes the cloth rubs out the chalk, and the keys can make one" {
   tab = open_tab("/?remnant=friend")
   tab.click("Move")
   swipe(tab, [(2.5, 2.5), (3.5, 2.5)])
@@ -163,135 +162,8 @@ test "only a shift that changes the cloth rubs out the chalk, and the keys can m
   expect tab.count(css(".chalk")) == 0 and caption(tab) == ""
 }
 
-// A plain model, which knows the carried cloth only by its squares, and moves it a square at a
-// time.
-data Bundle { squares: List<Cell>, held: Cell, turns: Int = 0 }
-
-fn Bundle.slide(edit self, way: Cell) {
-  @squares = @squares.map(square => square.plus(way))
-  @held = @held.plus(way)
-}
-
-fn Bundle.push_onto(edit self, mat: Area) {
-  while @squares.any(square => square.x < mat.first.x) { @slide(Cell { x: 1, y: 0 }) }
-  while @squares.any(square => square.x > mat.last.x) { @slide(Cell { x: -1, y: 0 }) }
-  while @squares.any(square => square.y < mat.first.y) { @slide(Cell { x: 0, y: 1 }) }
-  while @squares.any(square => square.y > mat.last.y) { @slide(Cell { x: 0, y: -1 }) }
-}
-
-fn Bundle.turn(edit self, mat: Area) {
-  squares = @squares.map(square => Cell {
-    x: @held.x - (square.y - @held.y),
-    y: @held.y + square.x - @held.x,
-  })
-
-  var turned = Bundle { squares, held: @held, turns: @turns + 1 }
-  turned.push_onto(mat)
-  if turned.squares.all(square => mat.has(square)) { self = turned }
-}
-
-// The pointer goes to a square, steps to a neighboring one, or stirs inside its own.
-type Move = go(i8, i8) | step(Turn) | stir | turn
-
-// Makes the moves with the cloth that's just been taken hold of, and lets go.
-fn expect_as_in_the_model(edit bench: Bench, carried: [Cell], held: Cell, moves: [Move]) {
-  (before, frame) = (copy bench.work, Area.of_size(bench.puzzle.side, bench.puzzle.side))
-  left_laid = Set.of(
-    before.lay.keys().filter(cell => frame.has(before.square_of(cell)) and not carried.has(cell))
-  )
-  var model = Bundle { squares: carried.map(cell => before.square_of(cell)), held }, pointer = held
-  for move in moves {
-    square = match move {
-      :go(x, y) => Cell { x: Int(x) / 8, y: Int(y) / 8 }
-      :step(way) => pointer.plus(way.apply(Cell { x: 1, y: 0 }))
-      :stir | :turn => pointer
-    }
-
-    if move is :turn {
-      bench.turn()
-      model.turn(bench.mat.area)
-    } else {
-      point = Point.middle_of(square).minus(Point { x: 0.3, y: -0.3 })
-      if bench.would_follow(point) { bench.drag(point) }
-
-      // The cloth makes for the pointer until it's turned, and after that goes as far as it does.
-      model.slide(square.minus(if model.turns == 0 { model.held } else { pointer }))
-      model.push_onto(bench.mat.area)
-      pointer = square
-    }
-
-    expect carried.map(cell => bench.work.square_of(cell)) == model.squares
-    expect Set.of(bench.survey().laid.map(patch => patch.cell)) == left_laid
-    expect bench.settled_work() == before
-  }
-
-  bench.release(taps: false)
-  expect carried.map(cell => bench.work.square_of(cell)) == model.squares
-  expect bench.work.cuts == before.cuts
-  for cell, was in before.lay {
-    expect if carried.has(cell) {
-      Int(bench.work.lay[cell].turn) == (Int(was.turn) + model.turns) % 4
-    } else {
-      bench.work.lay[cell] == was
-    }
-  }
-
-  expect bench.history.can_undo() == (bench.work != before)
-  var undone = copy bench
-  undone.undo()
-  expect undone.work == before and not undone.history.can_undo()
-}
-
-fn with_a_pile_of_scraps(which: u8, tosses: (Toss, Toss?, Toss?), slits: [u8]) -> Bench {
-  puzzle = book.remnants[Int(which) % book.remnants.size].puzzle()
-  mat = Mat.for_puzzle(puzzle)
-  var work = slit(tossed(puzzle, [tosses.0, tosses.1 else tosses.0, tosses.2 else tosses.0]), slits)
-  for piece in work.pieces() {
-    mat.lay(edit work, piece[0], work.square_of(piece[0]), work.lay[piece[0]].turn)
-  }
-
-  var bench = Bench(puzzle, saved: work)
-  bench.choose_tool(:move)
-  bench
-}
-
-test "a shift does what a plain model does, from any pile of scraps" (
-  which: u8,
-  tosses: (Toss, Toss?, Toss?),
-  slits: List<u8>,
-  start: u8,
-  moves: List<Move>,
-) {
-  set_time_limit(120s)
-  var bench = with_a_pile_of_scraps(which, tosses, slits)
-  (before, frame) = (copy bench.work, Area.of_size(bench.puzzle.side, bench.puzzle.side))
-  bare = frame.cells().filter(square => before.patches().all(patch => patch.square != square))
-  if bare.is_empty() { return }
-  carried = bench.puzzle.cells()
-    .filter(cell => before.piece_with(cell).any(other => frame.has(before.square_of(other))))
-  held = bare[Int(start) % bare.size]
-  bench.press(Point.middle_of(held))
-  expect_as_in_the_model(edit bench, carried, held, moves)
-  expect not bench.can_turn()
-}
-
-test "so does the drag of one piece" (
-  which: u8,
-  tosses: (Toss, Toss?, Toss?),
-  start: u8,
-  moves: List<Move>,
-) {
-  set_time_limit(120s)
-  var bench = with_a_pile_of_scraps(which, tosses, [])
-  held = bench.work.square_of(bench.work.lay.key_at(Int(start) % bench.work.lay.size))
-  bench.press(Point.middle_of(held))
-  carried = bench.work.piece_with(bench.chosen else panic("nothing is held"))
-  expect_as_in_the_model(edit bench, carried, held, moves)
-}
-
 // The Darn's mat is 7 squares deep, from -1 to 5, and ends at 6 on the right.
-test "pieces stop together at the mat's edge, and aren't turned if they're too long for it"
-    with test_tabs {
+test "pieces stop together at the mat's edge, and aren't turned if they're too long for it" {
   tab = open_tab("/")
   cut_the_corner(tab)
   swipe(tab, [(-8.5, 0.5), (-3.5, 0.5)])
@@ -304,4 +176,16 @@ test "pieces stop together at the mat's edge, and aren't turned if they're too l
   tab.pointer_up()
   tab.reload()
   expect spans(tab) == [[-3, 1, 5, 5], [5, 3, 2, 2]]
+}
+
+test "a rug that's turned into the square at the mat's edge stays there when it's let go" {
+  tab = open_tab("/")
+  cut_the_corner(tab)
+  swipe(tab, [(-8.5, 0.5), (0.5, 1.5)])
+  swipe(tab, [(-3.5, 2.5), (1.5, 3.5)])
+  press_all(tab, "right ".repeat(9) + "space left r r r")
+  expect span(tab, 0) == [0, 0, 5, 5] and advice(tab).starts_with("A perfect match.")
+  tab.press("space")
+  wait(2s)
+  expect span(tab, 0) == [0, 0, 5, 5] and price_tag(tab) == ["£75"]
 }
