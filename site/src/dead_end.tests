@@ -57,7 +57,11 @@ test "the whole remnant is a dead end, at any turn and step, just when no matchi
   }
 }
 
-test "so is any cloth that agrees" (which: u8, first: Toss, second: Toss?) {
+test "scraps that agree are a dead end just when no matching finishes them" (
+  which: u8,
+  first: Toss,
+  second: Toss?,
+) {
   puzzle = book.remnants[Int(which) % book.remnants.size].puzzle()
   survey = Survey.of(puzzle, tossed(puzzle, [first, second else first]))
   expect is_dead_end(survey)

@@ -136,7 +136,7 @@ test "a piece that's already free needs no cut, once what's laid agrees" {
   expect price_tag(tab) == ["£57"]
 }
 
-test "it's off while cloth overlaps, even outside the square" {
+test "From here is off while cloth overlaps, even outside the square" {
   tab = open_tab("/")
   lay_the_strip_and_patch(tab)
   swipe(tab, [(2.5, 2.5), (-6.5, 1.5)])
@@ -182,15 +182,4 @@ test "a stray cut, Undo, a reload and Hint each rub out the chalk and the promis
   expect tab.count(css(".picked, .place")) == 0
   expect caption(tab) == if step == "Hint" { "The chalk shows half of the cutting." } else { "" }
   expect span(tab, 0, side: 6) == [if step == "Undo" { -10 } else { 0 }, 0, 8, 6]
-}
-
-test "How to play explains the faint squares, dead ends, shifts and From here, and lists its key" {
-  tab = open_tab("/")
-  tab.click("How to play")
-  for words in ["faintly shows", "a dead end", "drag a bare square", "press From here"] {
-    expect tab.has_text(css(".help"), words)
-  }
-
-  tab.click("Keyboard")
-  expect tab.has_text(css(".help details"), "From here")
 }

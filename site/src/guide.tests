@@ -108,7 +108,7 @@ test "the promise is kept from a start on the book's solution" (
   expect_a_kept_promise(puzzle, slit(as_in_the_book(puzzle, [cell], turn), slits), seed)
 }
 
-test "asking again partway through a piece never raises the count" (
+test "asking From here again partway through a piece never raises the count" (
   which: u8,
   toss: Toss,
   cuts: u8,
@@ -154,7 +154,7 @@ type Step =
   | hint
   | other_tab
 
-test "the chalk stays just while it's followed" (steps: List<Step>) {
+test "the chalk of From here stays just while it's followed" (steps: List<Step>) {
   var bench = chalked_darn()
   (guide, patch) = (copy bench.guide, Cell { x: 5, y: 2 })
   expect guide is not none
@@ -228,7 +228,7 @@ test "Redo rubs the chalk out, even if it makes a chalked cut" {
   expect bench.guide is none and bench.work.cuts.size == 2
 }
 
-test "asking in the middle of a drag gives it up, and plans from where the cloth lay" {
+test "From here gives up a drag, and plans from where the cloth lay" {
   var bench = chalked_darn()
   swipe(edit bench, (5.0, 2.0), (5.0, 4.0))
   bench.show_hint(:layout)
@@ -248,7 +248,7 @@ test "asking in the middle of a drag gives it up, and plans from where the cloth
   expect bench.guide is none and bench.hint == :layout
 }
 
-test "so it does when the only laid piece is the one that's being carried" {
+test "From here plans from where a carried piece lay, even if no other is laid" {
   var bench = chalked_darn()
   bench.show_hint(:layout)
   before = copy bench.work

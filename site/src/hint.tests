@@ -40,7 +40,7 @@ test "a newcomer's first cut is chalked over the frame's line, while it lies alo
   expect chalked(tab, ".hinted g") == "M5 3v1"
 }
 
-test "it doesn't show through a piece that lies across it" with test_tabs {
+test "chalk on the frame's line doesn't show through a piece that lies across it" with test_tabs {
   tab = open_tab("/")
   swipe(tab, [(-9.0, 1.0), (-4.0, 1.0)])
   swipe(tab, [(-8.5, 1.5), (0.5, 1.5)])

@@ -122,14 +122,14 @@ test "whatever befalls one entry, the others open, and a loss is noticed" (
   expect_to_cost_only_itself(which, entry => damage.done_to(entry))
 }
 
-test "a draft that's well formed, but isn't the remnant's own, is a loss too" {
+test "a well-formed draft of another remnant's cloth is noticed as damage, and costs only itself" {
   expect_to_cost_only_itself(
     each(0..6),
     _ => json.encode(Draft.of(book.remnants[3].puzzle().solution)),
   )
 }
 
-test "a rug that wouldn't pass inspection is a loss too" {
+test "a saved rug that wouldn't pass inspection is noticed as damage, and costs only itself" {
   expect_to_cost_only_itself(3, _ => json.encode(Draft.of(darn().uncut(Placement {}))))
 }
 

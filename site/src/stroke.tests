@@ -14,7 +14,7 @@ test "a quick hand leaves no gaps, in any direction" {
   expect traced([(3.0, 1.0), (0.0, 1.0), (0.0, -1.0)]) == "M2 1h1M1 1h1M0 1h1M0 0v1M0 -1v1"
 }
 
-test "going back takes the steps back, even the first" {
+test "going back along a stroke takes its steps back, even the first" {
   expect traced([(0.0, 0.0), (3.0, 0.0), (1.0, 0.0)]) == "M0 0h1"
   expect traced([(0.3, 0.0), (3.0, 0.0), (0.3, 0.0)]) == ""
 }

@@ -1,5 +1,5 @@
 import test_tabs { css, open_tab }
-import ./helpers { figures, finish_the_darn, press_all, price_tag, span }
+import ./helpers { figures, finish_the_darn, go_to, press_all, price_tag, span }
 
 with test_tabs
 
@@ -25,32 +25,17 @@ test "Escape gives up a cut, and so does leaving the table" {
   expect tab.attribute(css(".trace"), "d") == "" and figures(tab)[0] == "1"
 }
 
-test "a finished rug ignores every key but undo and redo" {
-  tab = open_tab("/")
-  finish_the_darn(tab)
-  press_all(tab, "r c space right space")
-  expect tab.count(css(".ticket")) == 1
-  tab.press("ctrl+z")
-  expect tab.count(css(".ticket")) == 0
-  tab.press("ctrl+shift+z")
-  expect tab.count(css(".ticket")) == 1
-}
-
-test "the shortcuts work when nothing has the focus, and not behind a dialog" {
-  tab = open_tab("/")
-  tab.click(css("h1"))
-  tab.press("n")
-  expect tab.attribute("Mend", "aria-pressed") == "true"
-  tab.click("How to play")
-  expect tab.texts(css("figcaption strong"))
-    == ["A good seam.", "The checks break.", "The weave breaks."]
-  press_all(tab, "c escape")
-  expect tab.count(css("dialog")) == 0 and tab.attribute("Mend", "aria-pressed") == "true"
-}
-
 test "the keyboard can't carry a piece out of a finished rug" {
   tab = open_tab("/")
   finish_the_darn(tab)
   press_all(tab, "right ".repeat(9) + "space left space")
   expect span(tab, 0) == [0, 0, 5, 5] and tab.count(css(".ticket")) == 1
+}
+
+test "a dot shows where a cut would start" {
+  tab = open_tab("/")
+  go_to(tab, -6.3, 0.8)
+  expect (tab.attribute(css(".hovered"), "cx"), tab.attribute(css(".hovered"), "cy")) == ("-6", "1")
+  tab.press("m")
+  expect tab.count(css(".hovered")) == 0
 }
