@@ -7,7 +7,7 @@ import ./book
 import ./grid { Area, Cell, Placement, Turn }
 import ./hand { corner, lift, with_corner_cut }
 import ./helpers {
-  Toss, cut_the_corner, figures, go_to, hold, press_all, slit, span, swipe, tossed,
+  Toss, cursor_shown, cut_the_corner, figures, go_to, hold, press_all, slit, span, swipe, tossed,
 }
 import ./mat { Mat }
 import ./point { Point }
@@ -123,6 +123,26 @@ test "the mouse goes on from where turns have slid a piece" with test_tabs {
   go_to(tab, -7.5, 0.5)
   tab.pointer_up()
   expect span(tab, 0) == [-3, 1, 7, 5]
+}
+
+test "at the mat's edge a piece waits for the pointer, unless it's been turned" with test_tabs {
+  (keys, wanted) = each(("", [-10, 0, 7, 5]), ("r r", [-9, 0, 7, 5]))
+  tab = open_tab("/")
+  tab.press("m")
+  hold(tab, -5.5, 2.5)
+  press_all(tab, keys)
+  go_to(tab, -9.5, 2.5)
+  go_to(tab, -8.5, 2.5)
+  tab.pointer_up()
+  expect span(tab, 0) == wanted
+}
+
+test "the cursor stays with a piece that's been turned, but only in that drag" with test_tabs {
+  tab = open_tab("/")
+  press_all(tab, "m space r r r r space")
+  expect span(tab, 0) == [-4, 1, 7, 5] and cursor_shown(tab) == "-3.5, 1.5"
+  press_all(tab, "space down down down up space")
+  expect span(tab, 0) == [-4, 1, 7, 5] and cursor_shown(tab) == "-3.5, 3.5"
 }
 
 table Arrow | x: Int | y: Int {

@@ -16,7 +16,7 @@ pub fn save_of(remnant: Remnant, work: Work) -> Text {
   json.encode(ledger)
 }
 
-// The save goes in the old store, which the page reads until its first step is saved.
+// The save goes in the old store, which the page reads while the current one is empty.
 pub fn open_save(
   save: Str,
   address: Str = "/",
@@ -55,6 +55,11 @@ pub fn span(tab: BrowserTab, piece: Int, side: Int = 5, part: Str = "cloth") -> 
   [box.x - frame.x, box.y - frame.y, box.width, box.height].map(
     pixels => (pixels * F64(side) / frame.width).round().to_int() else panic("no size")
   )
+}
+
+// Where the keyboard's cursor is drawn.
+pub fn cursor_shown(tab: BrowserTab) -> Text {
+  ["cx", "cy"].map(name => tab.attribute(css(".cursor"), name) else "nowhere").join(", ")
 }
 
 // In the first remnant, this frees the spare corner, which lies from -4, 2 to -2, 4.

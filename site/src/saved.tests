@@ -3,7 +3,7 @@ import random
 import test_tabs { BrowserTab, TabStorageArea, css, open_tab }
 import ./helpers {
   cloth_shown, cut_the_corner, figures, finish_the_darn, frame_the_body, go_to, hold, one_darn,
-  open_save, press_all, price_tag, span, swipe, swipe_under_the_top_row, takings,
+  open_save, press_all, price_tag, span, swipe, swipe_under_the_top_row, takings, tool,
 }
 
 with test_tabs
@@ -231,4 +231,40 @@ test "a first visit and a sound save need no apology" {
   tab.store(:local, "tweed-ledger", "moth-eaten")
   tab.reload()
   expect not tab.is_visible(apology)
+}
+
+// The page wrote this in January 2027. Never change it to suit the code, since visitors have saves
+// like it.
+const darn_and_drawer: Str = embed "saves/darn_and_drawer.json"
+
+// A test can only write to the current store once the page has been opened.
+fn come_back_to(save: Str, address: Str) -> BrowserTab {
+  tab = open_tab("/")
+  tab.store(:unsent, "tweed-ledger", save, is_heard: false)
+  tab.visit(address)
+  tab
+}
+
+test "a save is still written just as it was in January 2027" {
+  tab = open_tab("/")
+  finish_the_darn(tab)
+  tab.click("Next remnant")
+  swipe(tab, [(-7.0, 0.0), (-7.0, 4.0)])
+  expect tab.stored(:unsent, "tweed-ledger") == darn_and_drawer
+}
+
+test "a save from January 2027 opens on its last remnant, with its rug on the shelf" {
+  tab = come_back_to(darn_and_drawer, "/")
+  expect tab.has_text(css("h2"), "The Drawer") and figures(tab)[0] == "2" and tool(tab) == ["Move"]
+  expect not tab.is_visible(apology) and takings(tab) == one_darn
+}
+
+test "damage to the name of the rugs empties the shelf, until a step saves the rug on the table" {
+  tab = come_back_to(darn_and_drawer.replace(`"rugs"`, `"rugz"`), "/?remnant=darn")
+  expect tab.is_visible(apology) and price_tag(tab) == ["£75"]
+  expect takings(tab) == "0 of 20 rugs made · £0 earned of £2,538"
+  tab.click("Unpick")
+  tab.click("Cut")
+  swipe_under_the_top_row(tab)
+  expect not tab.is_visible(apology) and takings(tab) == "1 of 20 rugs made · £57 earned of £2,538"
 }

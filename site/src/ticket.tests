@@ -165,3 +165,17 @@ fn wasteful() -> Puzzle {
 
 expect verdict(wasteful(), 2) == "Only 2 pieces. You’ve beaten the mill’s own cutter."
 expect wasteful().price(2) == 101
+
+// Page tests skip an animation to its end, so a script checks that the tag doesn't wait.
+test "with less motion, the tag can be pressed as soon as the rug is sewn" {
+  tab = open_tab("/")
+  tab.set_reduced_motion(true)
+  finish_the_darn(tab)
+  expect price_tag(tab) == ["£75"]
+  (mat, frame) = (tab.bounding_box(css(".mat")), tab.bounding_box(css(".frame")))
+  square = frame.width / 5.0
+  tab.point_at(css(".mat"), frame.x - mat.x - 6.5 * square, frame.y - mat.y + 3.8 * square)
+  tab.pointer_down()
+  tab.pointer_up()
+  expect price_tag(tab).is_empty() and span(tab, 0) == [-9, 0, 7, 5]
+}

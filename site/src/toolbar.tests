@@ -1,6 +1,8 @@
 import test_tabs { BrowserTab, css, open_tab }
 import ./commands
-import ./helpers { caption, cloth_shown, press_all, span, swipe }
+import ./helpers {
+  caption, cloth_shown, cut_the_corner, figures, frame_the_body, press_all, span, swipe,
+}
 
 with test_tabs
 
@@ -81,4 +83,37 @@ test "a button that's off gives up the keyboard's drag, as its key does, and cha
   tab.pointer_down()
   tab.pointer_up()
   expect (cloth_shown(tab), caption(tab)) == before and tab.count(css("#table.busy")) == 0
+}
+
+test "Start over gives up a drag, so Undo brings the cloth back to where it lay before that" {
+  tab = open_tab("/")
+  cut_the_corner(tab)
+  frame_the_body(tab)
+  press_all(tab, "ctrl+z space right right")
+  expect span(tab, 0) == [-7, 0, 5, 5]
+  tab.click("Start over")
+  expect figures(tab)[0] == "1" and span(tab, 0) == [-9, 0, 7, 5]
+  tab.click("Undo")
+  expect figures(tab)[0] == "2" and span(tab, 0) == [-9, 0, 5, 5]
+}
+
+fn tap_turn_with_a_second_finger(tab: BrowserTab) {
+  tab.finger_down("Turn", 10.0, 10.0, finger: 2)
+  tab.finger_up(finger: 2)
+}
+
+test "a second finger on Turn turns a shift, but not one piece that's being carried" {
+  tab = open_tab("/")
+  cut_the_corner(tab)
+  frame_the_body(tab)
+  tab.finger_down(css("#table"), 0.5, 0.5)
+  tab.finger_move(css("#table"), -0.5, 0.5)
+  tap_turn_with_a_second_finger(tab)
+  tab.finger_up()
+  expect span(tab, 0) == [-1, 0, 5, 5] and tab.is_enabled("Turn")
+  expect tab.attribute(css(".needed path"), "transform") == "translate(-1 0) rotate(0 0.5 0.5)"
+  tab.finger_down(css("#table"), 0.5, 2.5)
+  tap_turn_with_a_second_finger(tab)
+  tab.finger_up()
+  expect span(tab, 0) == [-2, 1, 5, 5] and tab.is_disabled("Turn")
 }
