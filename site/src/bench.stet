@@ -1,28 +1,21 @@
 // A remnant that's being worked on, and what the player's hand is doing to it.
 import extra/undo
 import ./dead_end { is_dead_end }
+import ./drag { Drag }
 import ./grid { Cell, Edge }
-import ./grip { Grip }
 import ./guide { Guide }
 import ./hint { Hint }
 import ./mat { Mat }
 import ./point { Point }
 import ./puzzle { Puzzle }
 import ./rug { Inspection }
-import ./shift { Shift }
 import ./stroke { Stroke }
 import ./survey { Survey }
 import ./work { Work }
 
 pub type Tool = cut | move | mend
 
-// A press on a piece that strays no farther than this is a tap.
-const tap_distance = 0.25
-
-// A piece is carried by one of its cells.
-data Carry { cell: Cell, grip: Grip, is_tap: Bool = true, before: Work }
-
-type Gesture = idle | tracing(Stroke) | carrying(Carry) | shifting(Shift, Grip)
+type Gesture = idle | tracing(Stroke) | dragging(Drag)
 
 pub type Bench {
   pub readonly puzzle: Puzzle,
@@ -40,14 +33,13 @@ pub type Bench {
   claim @work.has_the_cloth_of(@puzzle.solution)
 
   // So it is in the work that an interrupted drag goes back to.
-  claim if @gesture is :carrying(carry) { carry.before.has_the_cloth_of(@puzzle.solution) }
-  claim if @gesture is :shifting(shift, _) { shift.before.has_the_cloth_of(@puzzle.solution) }
+  claim if @gesture is :dragging(drag) { drag.before.has_the_cloth_of(@puzzle.solution) }
 
-  // All through a shift, the pieces that were laid have moved alike, and nothing else has changed.
-  claim if @gesture is :shifting(shift, _) {
-    shift.carries_all_laid(@puzzle.side)
-      and @work.is_shifted(shift.before, shift.cells, shift.motion)
-  }
+  // All through a drag, the carried cells have moved alike, and nothing else has changed.
+  claim if @gesture is :dragging(drag) { @work.is_shifted(drag.before, drag.cells, drag.motion) }
+
+  // In a shift, those are the cells of the pieces that were laid.
+  claim if @gesture is :dragging(drag) and drag.is_shift { drag.carries_all_laid(@puzzle.side) }
 
   // There's only ever one kind of chalk on the table.
   claim @guide is none or @hint == :unasked
@@ -68,36 +60,28 @@ pub fn Bench.new(take puzzle: Puzzle, take saved: Work? = none) -> Bench {
 }
 
 pub fn Bench.is_idle(self) -> Bool { @gesture is :idle }
-pub fn Bench.is_carrying(self) -> Bool { @gesture is :carrying(_) | :shifting(_, _) }
-pub fn Bench.is_shifting(self) -> Bool { @gesture is :shifting(_, _) }
+pub fn Bench.is_dragging(self) -> Bool { @gesture is :dragging(_) }
+pub fn Bench.is_shifting(self) -> Bool { @gesture is :dragging(drag) and drag.is_shift }
 
 // The work as it stands, leaving out a move that hasn't been finished.
 pub fn Bench.settled_work(self) -> Work {
   claim result.has_the_cloth_of(@puzzle.solution)
 
-  match @gesture {
-    :idle | :tracing(_) => @work
-    :carrying(carry) => carry.before
-    :shifting(shift, _) => shift.before
-  }
+  if @gesture is :dragging(drag) { drag.before } else { @work }
 }
 
 fn Bench.carried(self) -> List<Cell> {
-  match @gesture {
-    :idle | :tracing(_) => []
-    :carrying(carry) => @work.piece_with(carry.cell)
-    :shifting(shift, _) => shift.cells
-  }
+  if @gesture is :dragging(drag) { drag.cells } else { [] }
 }
 
 pub fn Bench.survey(self) -> Survey { Survey.of(@puzzle, @work, carried: @carried()) }
 
 pub fn Bench.is_untouched(self) -> Bool { @work == @puzzle.uncut(@mat.home) }
-pub fn Bench.can_turn(self) -> Bool { @is_shifting() or (@tool == :move and @chosen is not none) }
+pub fn Bench.can_turn(self) -> Bool { @is_dragging() or (@tool == :move and @chosen is not none) }
 
 // Whether Turn would turn this piece.
 pub fn Bench.would_turn(self, piece: [Cell]) -> Bool {
-  if @gesture is :shifting(shift, _) { return shift.cells.has(piece[0]) }
+  if @gesture is :dragging(drag) { return drag.cells.has(piece[0]) }
   @can_turn() and piece.any(cell => cell == @chosen)
 }
 
@@ -169,11 +153,7 @@ pub fn Bench.cursor_at(self, wanted: Cell) -> Cell {
 
 // The square that's held, if the cloth has been turned since it was picked up.
 fn Bench.turned_square(self) -> Cell? {
-  match @gesture {
-    :carrying(carry) if carry.grip.is_turned => @work.square_of(carry.cell)
-    :shifting(shift, grip) if grip.is_turned => shift.held()
-    else => none
-  }
+  if @gesture is :dragging(drag) { drag.turned_square() } else { none }
 }
 
 // Takes the cursor a step, with whatever it holds, and gives its new place. Turned cloth is moved
@@ -181,11 +161,7 @@ fn Bench.turned_square(self) -> Cell? {
 pub fn Bench.step(edit self, cursor: Cell, way: Cell) -> Cell {
   claim identical(@settled_work(), old @settled_work())
 
-  if @turned_square() is some(held) {
-    @carry_to(held.plus(way))
-  } else {
-    @drag(@aim(@cursor_at(cursor.plus(way))))
-  }
+  if @turned_square() is not none { @slide(way) } else { @drag(@aim(@cursor_at(cursor.plus(way)))) }
 
   @cursor_at(cursor.plus(way))
 }
@@ -201,9 +177,9 @@ pub fn Bench.press(edit self, point: Point) {
 
   @chosen = @top_cell(point.square())
   if @chosen is some(cell) {
-    @gesture = :carrying(Carry { cell, grip: Grip(point), before: @work })
-  } else if Shift.start(@work, @puzzle.side, point.square()) is some(shift) {
-    @gesture = :shifting(shift, Grip(point))
+    @gesture = :dragging(Drag.of_piece(@work, cell, point))
+  } else if Drag.of_all_laid(@work, @puzzle.side, point) is some(shift) {
+    @gesture = :dragging(shift)
   }
 }
 
@@ -213,8 +189,7 @@ pub fn Bench.would_follow(self, point: Point) -> Bool {
   match @gesture {
     :idle => false
     :tracing(stroke) => stroke.would_follow(point)
-    :carrying(carry) => carry.is_tap or carry.grip.would_follow(point)
-    :shifting(_, grip) => grip.would_follow(point)
+    :dragging(drag) => drag.would_follow(point)
   }
 }
 
@@ -222,46 +197,33 @@ pub fn Bench.drag(edit self, point: Point) {
   claim identical(@settled_work(), old @settled_work())
 
   if edit @gesture is :tracing(stroke) { stroke.follow(point.kept_in(@mat.area)) }
-  if edit @gesture is :carrying(carry) {
-    if point.minus(carry.grip.pressed).reach() > tap_distance { carry.is_tap = false }
-    square = carry.grip.follow(point, held: @work.square_of(carry.cell))
-    @carry_to(square)
-  }
-
-  if edit @gesture is :shifting(shift, grip) {
-    square = grip.follow(point, held: shift.held())
-    @carry_to(square)
+  if edit @gesture is :dragging(drag) {
+    drag.follow(point, @mat)
+    @work = drag.work()
   }
 }
 
-// Brings the square that's held as near to this one as the mat allows.
-fn Bench.carry_to(edit self, square: Cell) {
+// Moves the carried cloth this far from where it's shown, or as far as the mat allows.
+fn Bench.slide(edit self, way: Cell) {
   claim identical(@settled_work(), old @settled_work())
 
-  if @gesture is :carrying(carry) {
-    @mat.lay(edit @work, carry.cell, square, @work.lay[carry.cell].turn)
-  }
-
-  if edit @gesture is :shifting(shift, _) {
-    shift.slide_to(square, @mat)
-    @work = shift.work()
+  if edit @gesture is :dragging(drag) {
+    drag.slide(way, @mat)
+    @work = drag.work()
   }
 }
 
 // Ends the gesture, and keeps what it did. A tap on a piece turns it, unless `taps` is false.
 pub fn Bench.release(edit self, taps: Bool = true) {
   // Letting go leaves carried cloth just where it's shown.
-  spec is_tap = taps and (old @gesture) is :carrying(carry) and carry.is_tap
-  claim if old @is_carrying() and not is_tap { @is_idle() and identical(@work, old @work) }
+  spec is_tap = taps and (old @gesture) is :dragging(drag) and drag.is_tap
+  claim if old @is_dragging() and not is_tap { @is_idle() and identical(@work, old @work) }
 
+  if taps and @gesture is :dragging(drag) and drag.is_tap { @turn() }
   match replace(edit @gesture, :idle) {
     :idle => {}
     :tracing(stroke) => @finish_stroke(stroke)
-    :carrying(carry) => {
-      if taps and carry.is_tap { @turn_about(carry.cell) }
-      @remember(carry.before)
-    }
-    :shifting(shift, _) => @remember(shift.before)
+    :dragging(drag) => @remember(drag.before)
   }
 }
 
@@ -269,12 +231,12 @@ pub fn Bench.release(edit self, taps: Bool = true) {
 pub fn Bench.cancel(edit self) {
   claim @is_idle() and identical(@work, old @settled_work())
 
-  if @is_carrying() { @work = @settled_work() }
+  if @is_dragging() { @work = @settled_work() }
   @gesture = :idle
 }
 
 fn Bench.finish_stroke(edit self, stroke: Stroke) {
-  proved require not @is_shifting()
+  proved require not @is_dragging()
 
   before = copy @work
   is_left_unpicked = @is_unpicked and @tool == :cut
@@ -309,33 +271,18 @@ fn smallest_new_piece(before: Work, after: Work) -> List<Cell>? {
   pile(after).last_where(piece => piece.size < before.piece_with(piece[0]).size)
 }
 
-// Gives the chosen piece a quarter turn, whether it's lying on the table or being carried. In a
-// shift, it turns all of the carried pieces together.
+// Gives a quarter turn to all that's being carried, or else to the chosen piece where it lies.
 pub fn Bench.turn(edit self) {
-  claim if old @is_carrying() { identical(@settled_work(), old @settled_work()) }
+  claim if old @is_dragging() { identical(@settled_work(), old @settled_work()) }
 
-  if edit @gesture is :shifting(shift, grip) {
-    if shift.turn(@mat) { grip.is_turned = true }
-    @work = shift.work()
-    return
-  }
-
-  cell = @chosen else return
-  if not @can_turn() { return }
-  before = copy @work
-  @turn_about(cell)
-  if edit @gesture is :carrying(carry) {
-    carry.is_tap = false
-    carry.grip.is_turned = true
-  } else {
+  if edit @gesture is :dragging(drag) {
+    drag.turn(@mat)
+    @work = drag.work()
+  } else if @can_turn() and @chosen is some(cell) {
+    before = copy @work
+    @mat.lay(edit @work, cell, @work.square_of(cell), @work.lay[cell].turn.next())
     @remember(before)
   }
-}
-
-fn Bench.turn_about(edit self, cell: Cell) {
-  proved require not @is_shifting()
-
-  @mat.lay(edit @work, cell, @work.square_of(cell), @work.lay[cell].turn.next())
 }
 
 fn Bench.remember(edit self, before: Work) {
@@ -375,7 +322,7 @@ pub fn Bench.redo(edit self) {
 
 // No claim can speak of the steps that extra/undo keeps, so each is checked as it comes back.
 fn Bench.go_to(edit self, take step: Work) {
-  proved require not @is_shifting()
+  proved require not @is_dragging()
 
   if not step.fits(@puzzle.solution) { panic("the history has a step from another remnant") }
   if step != @work {

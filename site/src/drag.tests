@@ -4,13 +4,10 @@ import random
 import test_tabs { css, open_tab }
 import ./bench { Bench }
 import ./book
-import ./grid { Area, Cell, Placement, Turn }
 import ./hand { corner, lift, with_corner_cut }
 import ./helpers {
   Toss, cursor_shown, cut_the_corner, figures, go_to, hold, press_all, slit, span, swipe, tossed,
 }
-import ./mat { Mat }
-import ./point { Point }
 
 test "a drag moves one piece by whole squares, and is one step to undo" {
   var bench = with_corner_cut()

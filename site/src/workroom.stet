@@ -19,7 +19,7 @@ pub view Workroom(remnant: Remnant, number: Int, next: Remnant?, on.browse, chil
 
   live pieces = @bench.work.pieces().size
   live found = @bench.puzzle.inspect(@bench.work)
-  live is_sewn = @found.is_perfect() and not @bench.is_carrying() and not @bench.is_unpicked
+  live is_sewn = @found.is_perfect() and not @bench.is_dragging() and not @bench.is_unpicked
   live survey = @bench.survey()
   live can_guide = @bench.can_guide(@found, @survey)
   live advice = advise(@bench, @found, @survey)
