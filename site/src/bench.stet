@@ -137,33 +137,9 @@ fn Bench.top_cell(self, square: Cell) -> Cell? {
   pile(@work).flat_map(piece => piece).last_where(cell => @work.square_of(cell) == square)
 }
 
-// Where the keyboard's cursor points: the hand takes a square by its middle, and the other tools go
-// from corner to corner.
-pub fn Bench.aim(self, cursor: Cell) -> Point {
-  if @tool == :move { Point.middle_of(cursor) } else { Point.at(cursor) }
-}
-
-// Where the cursor stands, if it's sent to this place. It stays on the mat, and with turned cloth.
-pub fn Bench.cursor_at(self, wanted: Cell) -> Cell {
-  cursor = @turned_square() else wanted
-  (first, last) = (@mat.area.first, @mat.area.last)
-  extra = if @tool == :move { 0 } else { 1 }
-  Cell { x: cursor.x.clamp(first.x, last.x + extra), y: cursor.y.clamp(first.y, last.y + extra) }
-}
-
 // The square that's held, if the cloth has been turned since it was picked up.
-fn Bench.turned_square(self) -> Cell? {
+pub fn Bench.turned_square(self) -> Cell? {
   if @gesture is :dragging(drag) { drag.turned_square() } else { none }
-}
-
-// Takes the cursor a step, with whatever it holds, and gives its new place. Turned cloth is moved
-// first, and the cursor follows, since a turn can leave the square that's held off the mat.
-pub fn Bench.step(edit self, cursor: Cell, way: Cell) -> Cell {
-  claim identical(@settled_work(), old @settled_work())
-
-  if @turned_square() is not none { @slide(way) } else { @drag(@aim(@cursor_at(cursor.plus(way)))) }
-
-  @cursor_at(cursor.plus(way))
 }
 
 pub fn Bench.press(edit self, point: Point) {
@@ -204,7 +180,7 @@ pub fn Bench.drag(edit self, point: Point) {
 }
 
 // Moves the carried cloth this far from where it's shown, or as far as the mat allows.
-fn Bench.slide(edit self, way: Cell) {
+pub fn Bench.slide(edit self, way: Cell) {
   claim identical(@settled_work(), old @settled_work())
 
   if edit @gesture is :dragging(drag) {

@@ -1,5 +1,6 @@
 // The picture of the table, which passes on to the bench what the pointer and the arrow keys do.
 import ./bench { Bench }
+import ./cursor { Cursor }
 import ./grid { Cell }
 import ./point { Point }
 import ./viewport { Viewport }
@@ -20,8 +21,7 @@ pub view Table(edit bench: Bench, is_locked: Bool, children: view()) {
   // Only the pointer that began a gesture can go on with it, so a second finger does nothing.
   var pointer: Int? = none
 
-  // The keyboard has a pointer of its own, which appears when it's first used.
-  var cursor: Cell? = none
+  var cursor = Cursor()
 
   // The corner from which a cut or a mend would start, if the mouse were pressed now.
   var hovered: Cell? = none
@@ -36,7 +36,7 @@ pub view Table(edit bench: Bench, is_locked: Bool, children: view()) {
   fn press(event: PointerEvent) {
     if is_locked or @is_pointer_busy or event.button != 0 { return }
     @pointer = event.id
-    @cursor = none
+    @cursor = Cursor()
     @bench.press(point_of(event))
   }
 
@@ -59,11 +59,13 @@ pub view Table(edit bench: Bench, is_locked: Bool, children: view()) {
     if not is_press and step is none { return }
     event.prevent_default()
 
-    from = @cursor else @bench.mat.home.shift
-    cell = if step is some(way) { @bench.step(from, way) } else { @bench.cursor_at(from) }
-    @cursor = cell
-    if not is_press or event.repeat { return }
-    if @bench.is_idle() { @bench.press(@bench.aim(cell)) } else { @bench.release(taps: false) }
+    if step is some(way) {
+      @cursor.step(edit @bench, way)
+    } else if event.repeat {
+      @cursor.show(@bench)
+    } else {
+      @cursor.press(edit @bench)
+    }
   }
 
   <svg
@@ -89,8 +91,7 @@ pub view Table(edit bench: Bench, is_locked: Bool, children: view()) {
       if not is_locked and @bench.tool != :move and @bench.is_idle() and @hovered is some(corner) {
         <circle class="hovered" cx={corner.x} cy={corner.y} r="0.11"/>
       }
-      if not is_locked and @cursor is some(cell) {
-        spot = @bench.aim(@bench.cursor_at(cell))
+      if not is_locked and @cursor.point(@bench) is some(spot) {
         <circle class="cursor" cx={spot.x} cy={spot.y} r="0.2"/>
       }
     </g>
