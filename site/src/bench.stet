@@ -1,14 +1,13 @@
 // A remnant that's being worked on, and what the player's hand is doing to it.
 import extra/undo
-import ./dead_end { is_dead_end }
 import ./drag { Drag }
 import ./grid { Cell, Edge }
-import ./guide { Guide }
+import ./guide { Guide, can_guide }
 import ./hint { Hint }
 import ./mat { Mat }
+import ./pile { smallest_new_piece, top_cell }
 import ./point { Point }
 import ./puzzle { Puzzle }
-import ./rug { Inspection }
 import ./stroke { Stroke }
 import ./survey { Survey }
 import ./work { Work }
@@ -102,20 +101,12 @@ pub fn Bench.show_hint(edit self, hint: Hint) {
   @hint = hint
 }
 
-// Whether "From here" is on. The page has inspected and surveyed the work already.
-pub fn Bench.can_guide(self, found: Inspection, survey: Survey) -> Bool {
-  found.doubled.is_empty()
-    and not survey.bare.is_empty()
-    and survey.pattern is not none
-    and not is_dead_end(survey)
-}
-
 pub fn Bench.guide_from_here(edit self) {
   claim identical(@settled_work(), old @settled_work()) and identical(@history, old @history)
 
   // Cloth that was being carried goes back to where it lay, and it's judged there.
   @cancel()
-  if not @can_guide(@puzzle.inspect(@work), @survey()) { return }
+  if not can_guide(@puzzle.inspect(@work), @survey()) { return }
   guide = Guide.of(@puzzle, @work) else panic("there's no plan, though it isn't a dead end")
   @tool = if guide.cuts.is_empty() { :move } else { :cut }
   @choose(guide.piece.cells)
@@ -128,13 +119,6 @@ fn Bench.choose(edit self, piece: [Cell]) { @chosen = piece[piece.size / 2] }
 pub fn Bench.choose_tool(edit self, tool: Tool) {
   @cancel()
   @tool = tool
-}
-
-// The pieces from the bottom of the pile to the top. A small one is never lost under a large one.
-pub fn pile(work: Work) -> List<List<Cell>> { work.pieces().sorted_by(piece => -piece.size) }
-
-fn Bench.top_cell(self, square: Cell) -> Cell? {
-  pile(@work).flat_map(piece => piece).last_where(cell => @work.square_of(cell) == square)
 }
 
 // The square that's held, if the cloth has been turned since it was picked up.
@@ -151,7 +135,7 @@ pub fn Bench.press(edit self, point: Point) {
     return
   }
 
-  @chosen = @top_cell(point.square())
+  @chosen = top_cell(@work, point.square())
   if @chosen is some(cell) {
     @gesture = :dragging(Drag.of_piece(@work, cell, point))
   } else if Drag.of_all_laid(@work, @puzzle.side, point) is some(shift) {
@@ -215,36 +199,30 @@ fn Bench.finish_stroke(edit self, stroke: Stroke) {
   proved require not @is_dragging()
 
   before = copy @work
-  is_left_unpicked = @is_unpicked and @tool == :cut
+  is_cut = @tool == :cut
   for line in stroke.lines() {
-    if @tool == :cut { @work.cut(line) } else { @work.mend(line) }
+    if is_cut { @work.cut(line) } else { @work.mend(line) }
   }
 
   // Whoever has just freed a piece wants to move it next, unless they're still following the chalk.
-  if @tool == :cut
+  if is_cut
       and not @is_following_chalk(before)
       and smallest_new_piece(before, @work) is some(piece) {
     @tool = :move
     @choose(piece)
   }
 
-  @remember(before)
+  // A cut is the one step that doesn't sew a rug up again, so that its new piece can be moved.
+  @remember(before, sews_up: not is_cut)
 
   // The stroke may have freed a smaller piece too, but it's the chalked one that's wanted.
   if @guide is some(guide) { @choose(guide.piece.cells) }
-
-  // A cut is the one step that doesn't sew a rug up again, so that its new piece can be moved.
-  if is_left_unpicked { @is_unpicked = true }
 }
 
 // Whether all that's been cut since `before` was chalked, and there's more chalk to cut.
 fn Bench.is_following_chalk(self, before: Work) -> Bool {
   chalk = @chalk()
   @work.cuts.all(cut => before.cuts.has(cut) or chalk.has(cut)) and not @chalked_cuts().is_empty()
-}
-
-fn smallest_new_piece(before: Work, after: Work) -> List<Cell>? {
-  pile(after).last_where(piece => piece.size < before.piece_with(piece[0]).size)
 }
 
 // Gives a quarter turn to all that's being carried, or else to the chosen piece where it lies.
@@ -261,12 +239,13 @@ pub fn Bench.turn(edit self) {
   }
 }
 
-fn Bench.remember(edit self, before: Work) {
+// If the cloth has changed, this makes that a step for Undo, and rubs out any chalk that it ends.
+fn Bench.remember(edit self, before: Work, sews_up: Bool = true) {
   proved require before.has_the_cloth_of(@puzzle.solution)
 
   if before == @work { return }
   @history.record(before)
-  @is_unpicked = false
+  if sews_up { @is_unpicked = false }
   if @guide is some(guide)
       and (not guide.allows(before, @work) or guide.is_done(@work, @puzzle.sett)) {
     @guide = none

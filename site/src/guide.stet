@@ -1,15 +1,26 @@
 // What "From here" chalks: one piece of a plan, and the number of pieces in the whole rug.
 import ./cutter { Fit }
+import ./dead_end { is_dead_end }
 import ./grid { Area, Cell, Edge, Placement, Turn }
 import ./plan { finishes, plan }
 import ./puzzle { Puzzle }
+import ./rug { Inspection }
 import ./sett { Sett }
+import ./survey { Survey }
 import ./work { Work }
 
 pub data Guide {
   promised: Int,
   piece: Fit,
   cuts: List<Edge>,  // Those that free the piece, and hadn't been made when it was chalked.
+}
+
+// Whether "From here" is on. It takes what the page has already found out about the work.
+pub fn can_guide(found: Inspection, survey: Survey) -> Bool {
+  found.doubled.is_empty()
+    and not survey.bare.is_empty()
+    and survey.pattern is not none
+    and not is_dead_end(survey)
 }
 
 // Of the pieces that have still to be laid, this takes the largest, and then the nearest to free.

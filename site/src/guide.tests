@@ -1,12 +1,10 @@
 import random
 import ./bench { Bench }
 import ./book
-import ./dead_end { is_dead_end }
 import ./hand { drag_between, plain_darn, snip, swipe }
 import ./helpers { Toss, as_in_the_book, slit, tossed }
 import ./mat { Mat }
 import ./point { Point }
-import ./survey { Survey }
 
 // Does as the chalk says, with the tools that it's handed, and by what a player can see.
 fn follow(edit bench: Bench, seed: u8) {

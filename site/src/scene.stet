@@ -1,5 +1,5 @@
 // Draws all that's on the cutting mat, in the table's own coordinates.
-import ./bench { Bench, pile }
+import ./bench { Bench }
 import ./blanket { Blanket }
 import ./chalk { Chalk, Ring }
 import ./cloths { Cloth }
@@ -8,6 +8,7 @@ import ./marks { Marks }
 import ./mat { Mat }
 import ./paths
 import ./piece { Hinted, Picked, Piece }
+import ./pile { pile }
 import ./puzzle { Puzzle }
 import ./rug { Inspection }
 import ./survey { Survey }

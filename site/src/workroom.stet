@@ -4,6 +4,7 @@ import ./advice { advise, caption }
 import ./book { Remnant }
 import ./brief { Brief }
 import ./commands
+import ./guide
 import ./saved
 import ./scene { Scene }
 import ./table { Table }
@@ -21,7 +22,7 @@ pub view Workroom(remnant: Remnant, number: Int, next: Remnant?, on.browse, chil
   live found = @bench.puzzle.inspect(@bench.work)
   live is_sewn = @found.is_perfect() and not @bench.is_dragging() and not @bench.is_unpicked
   live survey = @bench.survey()
-  live can_guide = @bench.can_guide(@found, @survey)
+  live can_guide = guide.can_guide(@found, @survey)
   live advice = advise(@bench, @found, @survey)
 
   // Until there are enough pieces for a rug, the price is that of one that meets the target.
