@@ -36,3 +36,9 @@ test "starting over can be undone" {
   tab.click("Redo")
   expect figures(tab)[0] == "1"
 }
+
+test "a sewn rug leaves on only the buttons that take it apart" {
+  tab = open_tab("/")
+  finish_the_darn(tab)
+  expect tab.texts(css(".toolbar button:enabled")) == ["Undo", "Start over"]
+}

@@ -57,7 +57,7 @@ pub view Help(on.close) {
     <details>
       <summary>"Keyboard"</summary>
       <p>"On the table, the arrow keys move a cursor, and Space takes hold or lets go."</p>
-      <shortcuts.Sheet commands={commands.all}/>
+      <shortcuts.Sheet commands={commands.keyed}/>
     </details>
   </dialog.Dialog>
 }

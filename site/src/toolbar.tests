@@ -1,5 +1,4 @@
 import test_tabs { BrowserTab, css, open_tab }
-import ./commands
 import ./helpers {
   caption, cloth_shown, cut_the_corner, figures, frame_the_body, press_all, span, swipe,
 }
@@ -58,7 +57,7 @@ fn all_shown(tab: BrowserTab) -> (List<List<Text?>>, List<Text>, Text?) {
 test "whatever the keyboard holds, each button that's on does just what its key does" {
   set_time_limit(120s)
   hold = each(Hold.all)
-  command = each(commands.all.filter(command => command.id != :cancel))
+  command = each(commands.keyed.filter(command => command.id != :cancel))
   label = if command.id == :turn { "Turn" } else { command.label }
   (clicked, keyed) = (holding(hold, "one"), holding(hold, "other"))
   if clicked.is_disabled(label) { return }

@@ -67,8 +67,8 @@ pub view Workroom(remnant: Remnant, number: Int, next: Remnant?, on.browse, chil
   <div
     class="page"
     on.keydown={
-      if @listener.press(event, commands.all) is some(shortcut) {
-        commands.run(edit @bench, shortcut, @is_sewn)
+      if @listener.press(event, commands.keyed) is some(command) {
+        commands.run(edit @bench, command, @is_sewn)
       }
     }
   >
@@ -99,7 +99,7 @@ pub view Workroom(remnant: Remnant, number: Int, next: Remnant?, on.browse, chil
             next={next}
             shows_seams={edit @shows_seams}
             on.unpick={unpick()}
-            on.again={@bench.start_over()}
+            on.again={commands.run(edit @bench, :start_over, @is_sewn)}
             on.browse={on.browse()}
           />
         } else {
