@@ -35,8 +35,8 @@ view Page() {
     <tweed.Looms/>
     <header class="masthead">
       // The apology takes the title's place, so that the mat doesn't move when it goes.
-      <h1 class.sr-only={saved.is_damaged}>"Recut the Checked Tweed"</h1>
-      if saved.is_damaged {
+      <h1 class.sr-only={saved.owes_apology}>"Recut the Checked Tweed"</h1>
+      if saved.owes_apology {
         <p class="apology alert warning" role="alert">"Some saved work couldn’t be read."</p>
       }
       <button class="ghost" on.click={@sheet = :shelf}>
