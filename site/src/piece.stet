@@ -3,6 +3,7 @@ import ./chalk { Chalk, Ring }
 import ./cloths { Cloth }
 import ./grid { Area, Cell, Edge, Placement }
 import ./paths
+import ./tweed
 import ./work { Work }
 
 pub view Piece(cells: [Cell], work: Work, cloth: Cloth, is_chosen: Bool, chalked: [Edge]) {
@@ -11,8 +12,8 @@ pub view Piece(cells: [Cell], work: Work, cloth: Cloth, is_chosen: Bool, chalked
   live cut_edges = work.cuts.keys().filter(edge => cells.has(edge.first) or cells.has(edge.second))
 
   <Lying class="piece" class.chosen={is_chosen} cells={cells} work={work}>
-    <path class="fray" d={paths.lines(@raw_edges)} stroke="url(#tweed-{Int(cloth)})"/>
-    <path class="cloth" d={paths.squares(cells)} fill="url(#tweed-{Int(cloth)})"/>
+    <tweed.Stroked cloth={cloth} class="fray" d={paths.lines(@raw_edges)}/>
+    <tweed.Filled cloth={cloth} class="cloth" d={paths.squares(cells)}/>
     <path class="cuts" d={paths.lines(@cut_edges)}/>
     <path class="outline" d={paths.lines(@border)}/>
     <Chalk edges={chalked.filter(edge => cells.has(edge.first))}/>

@@ -7,6 +7,7 @@ import ./grid { Area }
 import ./paths
 import ./puzzle { Puzzle }
 import ./saved
+import ./tweed
 import ./viewport { Viewport }
 import ./work { Work }
 
@@ -79,7 +80,7 @@ view Swatch(entry: Entry) {
     if entry.rug is some(rug) {
       <Blanket cloth={entry.remnant.cloth} side={@side} placement={rug.lay.value_at(0)}/>
     } else {
-      <path d={paths.squares(entry.puzzle.cells())} fill="url(#tweed-{Int(entry.remnant.cloth)})"/>
+      <tweed.Filled cloth={entry.remnant.cloth} d={paths.squares(entry.puzzle.cells())}/>
     }
   </svg>
 }

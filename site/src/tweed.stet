@@ -4,7 +4,13 @@ import ./grid { Cell, Placement }
 import ./paths
 import ./sett { Yarn, threads_per_cell }
 
-// A page has to draw this once, and can then fill a shape with "url(#tweed-{Int(cloth)})".
+// A path that's filled with the cloth, and one that's stroked with it. These are views because Stet
+// won't let a `url()` be passed as text.
+pub view Filled(cloth: Cloth, ...path) {<path ... fill="url(#tweed-{Int(cloth)})"/>}
+
+pub view Stroked(cloth: Cloth, ...path) {<path ... stroke="url(#tweed-{Int(cloth)})"/>}
+
+// Has the pattern of every cloth. A page has to draw this once, or no cloth shows.
 pub view Looms() {
   <svg class="looms" aria-hidden="true">
     <defs>
@@ -45,9 +51,9 @@ view Weave(cloth: Cloth) {
 
 // Covers some squares of the table with uncut cloth that lies as given.
 pub view Yardage(squares: [Cell], cloth: Cloth, placement: Placement) {
-  <path
+  <Filled
+    cloth={cloth}
     d={paths.squares(squares.map(square => placement.cell_at(square)))}
     transform="translate({placement.shift.x} {placement.shift.y}) rotate({90 * Int(placement.turn)} 0.5 0.5)"
-    fill="url(#tweed-{Int(cloth)})"
   />
 }
