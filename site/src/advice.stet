@@ -1,7 +1,6 @@
-// The one sentence that best tells the player where they stand.
+// The advice under the mat, which tells the player the one thing that matters most just now.
 import ./bench { Bench }
 import ./dead_end { is_dead_end }
-import ./grid { Turn }
 import ./rug { Inspection }
 import ./survey { Survey }
 
@@ -74,23 +73,4 @@ fn next_step(bench: Bench, found: Inspection) -> Text {
     :move if is_frame_empty => "Drag the cloth into the chalk square. Tap a piece to turn it."
     :move => "{found.bare.size.with_noun("square is", "squares are")} still bare."
   }
-}
-
-// What the chalk on the table means.
-pub fn caption(bench: Bench) -> Text {
-  if bench.guide is some(guide) {
-    price = bench.puzzle.price(guide.promised)
-    return "From here it can be made in {guide.promised} pieces, for £{price}."
-      + turning(guide.turn_left(bench.work, bench.puzzle.sett))
-  }
-
-  is_used_up = bench.hint is :some_cuts | :all_cuts and bench.chalked_cuts().is_empty()
-  if is_used_up { "You’ve made every cut that was chalked." } else { bench.hint.caption }
-}
-
-table turning(turn: Turn) -> Str {
-  :upright        => ""
-  :quarter        => " Give the piece a quarter turn."
-  :half           => " Give the piece a half turn."
-  :three_quarters => " Give the piece three quarter turns."
 }

@@ -1,5 +1,5 @@
 import ./book
-import ./grid { Placement }
+import ./grid { Placement, Turn }
 import ./mat { Mat }
 import ./puzzle { Puzzle }
 import ./work { Work }

@@ -1,8 +1,9 @@
 // The screen on which one remnant is worked.
 import widgets/shortcuts
-import ./advice { advise, caption }
+import ./advice { advise }
 import ./book { Remnant }
 import ./brief { Brief }
+import ./caption { caption }
 import ./commands
 import ./guide
 import ./saved
