@@ -26,6 +26,13 @@ READ_PIXELS = """async (png, points) => {
   return points.map(([x, y]) => [...context.getImageData(x, y, 1, 1).data.slice(0, 3)])
 }"""
 
+FIND_CONTROL = """label => {
+  const found = [...document.querySelectorAll("button, a, label")]
+    .filter(it => (it.getAttribute("aria-label") ?? it.textContent) == label)
+  if (found.length != 1) throw Error(`${found.length} controls are labeled ${label}`)
+  return found[0]
+}"""
+
 
 class Tab:
     """Its animations stand still unless they're moved on, so nothing depends on the machine's speed."""
@@ -108,8 +115,8 @@ class Tab:
         self.call("Input.dispatchMouseEvent", type=event, x=point[0], y=point[1], button="left", clickCount=1)
         self.draw()
 
-    def click(self, selector):
-        box = self.box(selector)
+    def click(self, label):
+        box = self.run(f"label => ({FIND_CONTROL})(label).getBoundingClientRect().toJSON()", label)
         for event in ["mousePressed", "mouseReleased"]:
             self.mouse(event, (box["x"] + box["width"] / 2, box["y"] + box["height"] / 2))
 

@@ -1,14 +1,14 @@
 #!/usr/bin/env python3
 """Checks that a finished rug is still there after the browser is killed, however the page is then used."""
 import contextlib
-import os
 import shutil
 import sys
 import time
 
 sys.dont_write_bytecode = True
-from browser import new_profile, open_browser, serve
-from playing import ONE_DARN, SIZE, SWIPES, cuts, expect, in_window, swipe, takings, visit
+from browser import new_profile, open_browser
+from checking import expect, run_checks, serve_the_site
+from playing import ONE_DARN, SIZE, SWIPES, cuts, in_window, swipe, takings, visit
 
 
 @contextlib.contextmanager
@@ -50,7 +50,7 @@ def a_rug_outlasts_a_crash_and_clicks_as_the_page_opens(address):
 
         with reopened(address, crashed) as tab:
             visit(tab, "", ready=".ticket")
-            tab.click(".masthead button")
+            tab.click("Remnants")
             tab.wait_for(".shelf .tag.best")
 
         for pause, slowed in [(0.03, 1), (0.2, 4)]:
@@ -64,9 +64,5 @@ def a_rug_outlasts_a_crash_and_clicks_as_the_page_opens(address):
                     visit(tab, "?remnant=drawer")
 
 
-def main():
-    a_rug_outlasts_a_crash_and_clicks_as_the_page_opens(serve(os.environ["SITE"]))
-
-
 if __name__ == "__main__":
-    main()
+    run_checks([a_rug_outlasts_a_crash_and_clicks_as_the_page_opens], serve_the_site())

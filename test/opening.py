@@ -5,13 +5,12 @@ A real crash leaves a gap of a tenth of a second, which crash.py has to race for
 staged and the gap is held open, so that any steps at all can be made in it.
 """
 import contextlib
-import os
 import random
 import sys
 
 sys.dont_write_bytecode = True
-from browser import new_profile, open_browser, serve
-from playing import ONE_DARN, SIZE, SWIPES, cuts, expect, swipe, takings, visit
+from checking import expect, run_checks_in_a_tab
+from playing import ONE_DARN, SIZE, SWIPES, cuts, swipe, takings, visit
 
 # The page opens a database for each read or write, and closes it afterward.
 COUNT_IN_USE = """window.in_use = 0
@@ -63,7 +62,7 @@ def press(tab, keys):
 
 
 def go_by_the_shelf(tab, remnant):
-    tab.click(".masthead button")
+    tab.click("Remnants")
     tab.wait_for(".shelf")
     tab.run("id => document.querySelector(`.shelf a[href$=${id}]`).click()", remnant)
     tab.draw()
@@ -83,8 +82,8 @@ STEPS = {
     "cut": cut,
     "carry": carry,
     "turn by the keys": lambda tab: press(tab, "m r "),
-    "undo": lambda tab: tab.click(".actions button:nth-child(2)"),
-    "start over": lambda tab: tab.click(".actions button:nth-child(4)"),
+    "undo": lambda tab: tab.click("Undo"),
+    "start over": lambda tab: tab.click("Start over"),
     "go to the Darn": lambda tab: go_by_the_shelf(tab, "darn"),
     "go to The Drawer": lambda tab: go_by_the_shelf(tab, "drawer"),
     "go to About Face": lambda tab: go_by_the_shelf(tab, "about"),
@@ -110,26 +109,31 @@ def stage_a_crash(tab, has_lost_all):
     return work
 
 
+def expect_no_loss(tab, path, steps, has_lost_all):
+    work = stage_a_crash(tab, has_lost_all)
+    names = tab.run("async () => (await indexedDB.databases()).map(it => it.name)")
+    with each_page_running(tab, f"({HOLD})({names})"):
+        visit(tab, path)
+        expect(takings(tab).startswith("0 of 20"), "the staged crash put nothing at risk")
+        for step in steps:
+            STEPS[step](tab)
+    tab.run("() => { window.is_released = true }")
+    wait_for_the_databases(tab)
+    shown = cloth(tab)
+    STEPS["reload"](tab)
+    expect(cloth(tab) == shown, f"at /{path}, {steps} left work on the table that isn't saved")
+    for remnant, wanted in work.items():
+        visit(tab, f"?remnant={remnant}")
+        expect(cloth(tab) == wanted, f"at /{path}, {steps} lost the work on {remnant}")
+    expect(takings(tab) == ONE_DARN, f"at /{path}, {steps} lost the rug")
+
+
 def no_early_step_costs_work_or_a_rug(tab):
     chance = random.Random(1)
-    for case, path in enumerate(["", "?remnant=darn", "?remnant=drawer", "?remnant=about"] * 2):
-        work = stage_a_crash(tab, has_lost_all=case >= 4)
-        steps = chance.choices(list(STEPS), k=3) + [chance.choice(["cut", "carry"])]
-        names = tab.run("async () => (await indexedDB.databases()).map(it => it.name)")
-        with each_page_running(tab, f"({HOLD})({names})"):
-            visit(tab, path)
-            expect(takings(tab).startswith("0 of 20"), "the staged crash put nothing at risk")
-            for step in steps:
-                STEPS[step](tab)
-        tab.run("() => { window.is_released = true }")
-        wait_for_the_databases(tab)
-        shown = cloth(tab)
-        STEPS["reload"](tab)
-        expect(cloth(tab) == shown, f"at /{path}, {steps} left work on the table that isn't saved")
-        for remnant, wanted in work.items():
-            visit(tab, f"?remnant={remnant}")
-            expect(cloth(tab) == wanted, f"at /{path}, {steps} lost the work on {remnant}")
-        expect(takings(tab) == ONE_DARN, f"at /{path}, {steps} lost the rug")
+    with each_page_running(tab, COUNT_IN_USE):
+        for case, path in enumerate(["", "?remnant=darn", "?remnant=drawer", "?remnant=about"] * 2):
+            steps = chance.choices(list(STEPS), k=3) + [chance.choice(["cut", "carry"])]
+            expect_no_loss(tab, path, steps, has_lost_all=case >= 4)
 
 
 def the_game_is_played_whatever_storage_is_refused(tab):
@@ -145,12 +149,5 @@ def the_game_is_played_whatever_storage_is_refused(tab):
     visit(tab, "", ready=".ticket")
 
 
-def main():
-    with new_profile() as profile, open_browser(serve(os.environ["SITE"]), profile) as tab:
-        the_game_is_played_whatever_storage_is_refused(tab)
-        with each_page_running(tab, COUNT_IN_USE):
-            no_early_step_costs_work_or_a_rug(tab)
-
-
 if __name__ == "__main__":
-    main()
+    run_checks_in_a_tab([the_game_is_played_whatever_storage_is_refused, no_early_step_costs_work_or_a_rug])

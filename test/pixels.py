@@ -4,14 +4,13 @@
 The cloth is compared, thread by thread, with a plain model that shares no code with the page.
 """
 import json
-import os
 import random
 import sys
 from collections import namedtuple
 
 sys.dont_write_bytecode = True
-from browser import new_profile, open_browser, serve
-from playing import SWIPES, cuts, expect, swipe
+from checking import expect, run_checks_in_a_tab
+from playing import SWIPES, cuts, swipe
 
 # One-Way Cloth reads differently backward, so no wrong way round looks like the right one.
 SKETCH = ["..cccc.", "bbbbbb.", "bbbbbb.", "bb..aaa", "bbbbbb.", "bbbbbb.", "b...bb."]
@@ -192,17 +191,17 @@ def the_seams_fade_once_the_last_piece_is_let_go(tab):
     tag = tab.box(".ticket .price")
     expect(is_near(tab.colors([(tag["x"] - 30, tag["y"] + 30)])[0], TAG, within=20), "the price tag isn't in sight")
 
-    tab.click(".ticket input")
+    tab.click("Show the seams")
     table.settle()
     expect_lines(table, "stitches that were asked for", STITCHES, ROUND_A | ROUND_C)
 
 
 def an_unpicked_rug_shows_its_stitches_until_it_is_sewn_up(tab):
     table = Table(tab, SOLVED)
-    tab.click(".ticket .seams button")
+    tab.click("Unpick")
     table.settle()
     expect_lines(table, "stitches of the unpicked rug", STITCHES, ROUND_A | ROUND_C)
-    tab.click(".standing button")
+    tab.click("Sew it up")
     table.settle()
     expect(count_wrong_threads(table, margin=0) == 0, "the seams are still in sight")
 
@@ -217,8 +216,8 @@ def a_cut_is_seen_as_it_is_chalked_traced_and_made(tab):
     cut, untouched = upright(-7, 1, 2), upright(-5, 5, 6)
     joins = level(3, -5, -3) | level(4, -5, -3) | level(1, -7, -3)
     among = joins | cut | untouched
-    for _ in range(2):
-        tab.click(".actions button:last-child")
+    for label in ["Hint", "Next hint"]:
+        tab.click(label)
     expect_lines(table, "chalk", CHALK, joins, among)
     table.mouse("mousePressed", -7, 1)
     table.mouse("mouseMoved", -7, 2)
@@ -243,7 +242,7 @@ def a_bare_square_faintly_shows_the_threads_of_the_finished_rug(tab):
 def from_here_is_seen_to_chalk_a_cut_on_the_frames_own_line(tab):
     # The last patch is still joined to the large piece, and hangs over the top of the frame.
     table = Table(tab, {**SOLVED, "c": SOLVED["b"]})
-    tab.click(".actions button:nth-last-child(2)")
+    tab.click("From here")
     table.settle()
     piece = level(-1, 2, 6) | level(0, 2, 6) | upright(2, -1, 0) | upright(6, -1, 0)
     place = ROUND_C | upright(6, 2, 3)
@@ -253,8 +252,8 @@ def from_here_is_seen_to_chalk_a_cut_on_the_frames_own_line(tab):
 
 def hint_is_seen_to_chalk_that_cut_too(tab):
     table = Table(tab, {**SOLVED, "c": SOLVED["b"]})
-    for _ in range(2):
-        tab.click(".actions button:last-child")
+    for label in ["Hint", "Next hint"]:
+        tab.click(label)
     table.settle()
     expect_lines(table, "chalk", CHALK, level(0, 2, 6), among=level(0, 0, SIDE))
     expect_lines(table, "the frame", FRAME, set(), among=level(0, 2, 6))
@@ -284,11 +283,11 @@ def no_cut_mend_undo_or_redo_is_seen_to_move_the_cloth(tab):
             table = Table(tab, dict.fromkeys("abc", laid))
             table.swipe(*line)
             expect_still("a cut", is_whole=False)
-            tab.click(".actions button:nth-child(2)")
+            tab.click("Undo")
             expect_still("an undo", is_whole=True)
-            tab.click(".actions button:nth-child(3)")
+            tab.click("Redo")
             expect_still("a redo", is_whole=False)
-            tab.click(".tools button:last-child")
+            tab.click("Mend")
             table.swipe(*line)
             expect_still("a mend", is_whole=True)
 
@@ -343,13 +342,8 @@ def a_control_answers_just_when_it_can_be_seen(tab):
     for size in [WIDE, TALL]:
         Table(tab, {**SOLVED, "a": Placement(0, -9, 2)}, size).swipe((-4.5, 5.5), (1.5, 5.5))
         expect_no_unseen_control("the last piece")
-        for button, selector, has_tag in [
-            ("Unpick", ".ticket .seams button", False),
-            ("Sew it up", ".standing button", True),
-            ("Undo", ".actions button:nth-child(2)", False),
-            ("Redo", ".actions button:nth-child(3)", True),
-        ]:
-            tab.click(selector)
+        for button, has_tag in [("Unpick", False), ("Sew it up", True), ("Undo", False), ("Redo", True)]:
+            tab.click(button)
             expect_no_unseen_control(button, has_tag)
         tab.open("", tab.run("() => ({ ...localStorage })"), ready=".ticket", size=size)
         expect_no_unseen_control("opening a rug")
@@ -374,17 +368,5 @@ CHECKS = [
 ]
 
 
-def main():
-    failures = 0
-    with new_profile() as profile, open_browser(serve(os.environ["SITE"]), profile) as tab:
-        for check in CHECKS:
-            try:
-                check(tab)
-            except AssertionError as complaint:
-                print(f"FAILED: {check.__name__.replace('_', ' ')}: {complaint}")
-                failures += 1
-    return 1 if failures else 0
-
-
 if __name__ == "__main__":
-    sys.exit(main())
+    run_checks_in_a_tab(CHECKS)

@@ -24,17 +24,12 @@ def visit(tab, path, ready=".piece"):
 
 
 def takings(tab):
-    tab.click(".masthead button")
+    tab.click("Remnants")
     tab.wait_for("#takings")
     totals = tab.run("() => document.querySelector('#takings').textContent")
-    tab.click(".shelf header button")
+    tab.click("Close")
     return totals
 
 
 def cuts(tab):
     return tab.run("() => [...document.querySelectorAll('.cuts')].map(it => it.getAttribute('d')).join('')")
-
-
-def expect(is_true, complaint):
-    if not is_true:
-        raise AssertionError(complaint)

@@ -1,11 +1,11 @@
 #!/usr/bin/env python3
 """Checks that "From here" answers within a second in the built site, where it has most to do."""
 import json
-import os
 import sys
 
 sys.dont_write_bytecode = True
-from browser import new_profile, open_browser, serve
+from browser import FIND_CONTROL
+from checking import expect, run_checks_in_a_tab
 
 # The Laird's Rug has the longest repeat. The Long Stair is as large, and has the most places to try.
 LAIRD = ".ccc.aaaa. .ccccaaaaa ccc..aaaaa ccc..aaab. ccccbaaab. .bbbbbbbb. .bbbbbbbb. .bbbbbbbb."
@@ -28,8 +28,8 @@ CUTTINGS = {
 }
 
 TIME_A_PRESS = """async () => {
-  const start = performance.now()
-  document.querySelector(".actions button:nth-last-child(2)").click()
+  const button = (""" + FIND_CONTROL + """)("From here"), start = performance.now()
+  button.click()
   while (!document.querySelector(".picked") && performance.now() - start < 5000) {
     await new Promise(requestAnimationFrame)
   }
@@ -49,18 +49,17 @@ def saved(remnant, sketch, laid, shift, is_cut):
     return json.dumps({"last_worked": remnant, "drafts": {remnant: {"lay": lay, "cuts": cuts}}, "rugs": {}})
 
 
-def main():
+def from_here_answers_within_a_second(tab):
     slowest = 0
-    with new_profile() as profile, open_browser(serve(os.environ["SITE"]), profile) as tab:
-        for start in STARTS:
-            for cutting, is_cut in CUTTINGS.items():
-                tab.open("", {"tweed-ledger": saved(*start, is_cut)}, ready=".needed", size=(1280, 800))
-                tab.draw()
-                taken = tab.run(TIME_A_PRESS)
-                print(f"{start[0]}, {len(start[2])} laid and the rest {cutting}: {taken:.0f} ms")
-                slowest = max(slowest, taken)
-    return 1 if slowest > 1000 else 0
+    for start in STARTS:
+        for cutting, is_cut in CUTTINGS.items():
+            tab.open("", {"tweed-ledger": saved(*start, is_cut)}, ready=".needed", size=(1280, 800))
+            tab.draw()
+            taken = tab.run(TIME_A_PRESS)
+            print(f"{start[0]}, {len(start[2])} laid and the rest {cutting}: {taken:.0f} ms")
+            slowest = max(slowest, taken)
+    expect(slowest <= 1000, f"it took {slowest:.0f} ms")
 
 
 if __name__ == "__main__":
-    sys.exit(main())
+    run_checks_in_a_tab([from_here_answers_within_a_second])

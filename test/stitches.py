@@ -1,12 +1,11 @@
 #!/usr/bin/env python3
 """Checks, in screenshots of the built site, that each stitch stands out from the cloth round it."""
 import json
-import os
 import re
 import sys
 
 sys.dont_write_bytecode = True
-from browser import new_profile, open_browser, serve
+from checking import expect, run_checks_in_a_tab
 
 WINDOW = (1280, 800)
 
@@ -59,9 +58,7 @@ def expect_to_stand_out(what, bare, sewn):
         return all(any(contrast(color, yarn) >= LEAST_CONTRAST for color in drawn) for yarn in set(bare[stitch]))
 
     lost = [stitch for stitch in bare if not stands_out(stitch)]
-    if lost or not bare:
-        return [f"{what}: {len(lost)} of {len(bare)} stitches are lost in the cloth, such as {lost[:1]}"]
-    return []
+    expect(bare and not lost, f"{what}: {len(lost)} of {len(bare)} stitches are lost in the cloth, such as {lost[:1]}")
 
 
 def neighbors(squares):
@@ -74,18 +71,17 @@ def the_darns_patch_is_outlined_on_all_four_sides(tab):
     open_work(tab, "darn", {**dict.fromkeys(squares - hole, (0, 0)), **{(x + 4, y): (-4, 0) for x, y in hole}})
     seams = [(a, b) for a, b in neighbors(squares) if (a in hole) != (b in hole)]
     bare = colors_beside(tab, seams)
-    tab.click(".ticket input")
-    return expect_to_stand_out("the darn's patch", bare, colors_beside(tab, seams))
+    tab.click("Show the seams")
+    expect_to_stand_out("the darn's patch", bare, colors_beside(tab, seams))
 
 
 def every_cloth_shows_its_stitches(tab):
     """One remnant of each cloth on the shelf is laid over the frame, and cut into single cells."""
     tab.open("", {}, ready=".piece", size=WINDOW)
-    tab.click(".masthead button")
+    tab.click("Remnants")
     tab.wait_for(".shelf a")
     swatches = tab.run("""() => [...document.querySelectorAll('.shelf a path')].map(path =>
       [path.getAttribute('fill'), path.closest('a').search.split('=')[1], path.getAttribute('d')])""")
-    complaints = []
     for remnant, path in {cloth: (remnant, path) for cloth, remnant, path in swatches}.values():
         shifts = {(int(x), int(y)): (0, 0) for x, y in re.findall(r"M(\d+) (\d+)", path)}
         open_work(tab, remnant, shifts)
@@ -93,17 +89,8 @@ def every_cloth_shows_its_stitches(tab):
         seams = neighbors({cell for cell in shifts if max(cell) < side})
         bare = colors_beside(tab, seams)
         open_work(tab, remnant, shifts, cuts=seams)
-        complaints += expect_to_stand_out(remnant, bare, colors_beside(tab, seams))
-    return complaints
-
-
-def main():
-    with new_profile() as profile, open_browser(serve(os.environ["SITE"]), profile) as tab:
-        complaints = the_darns_patch_is_outlined_on_all_four_sides(tab) + every_cloth_shows_its_stitches(tab)
-    for complaint in complaints:
-        print(f"FAILED: {complaint}")
-    return 1 if complaints else 0
+        expect_to_stand_out(remnant, bare, colors_beside(tab, seams))
 
 
 if __name__ == "__main__":
-    sys.exit(main())
+    run_checks_in_a_tab([the_darns_patch_is_outlined_on_all_four_sides, every_cloth_shows_its_stitches])
