@@ -108,6 +108,10 @@ class Tab:
         self.draw()
         self.run("ms => document.getAnimations().forEach(it => { it.currentTime = ms })", seconds * 1000)
 
+    def settle(self):
+        """Shows the page as it is once every animation has ended."""
+        self.show_moment(5)
+
     def box(self, selector):
         return self.run("selector => document.querySelector(selector).getBoundingClientRect().toJSON()", selector)
 

@@ -8,7 +8,7 @@ import time
 sys.dont_write_bytecode = True
 from browser import new_profile, open_browser
 from checking import expect, run_checks, serve_the_site
-from playing import ONE_DARN, SIZE, SWIPES, cuts, in_window, swipe, takings, visit
+from playing import ONE_DARN, SWIPES, WIDE, Table, cuts, open_afresh, takings, visit
 
 
 @contextlib.contextmanager
@@ -17,7 +17,7 @@ def reopened(address, crashed):
     with new_profile() as profile:
         shutil.copytree(crashed, profile, symlinks=True, dirs_exist_ok=True)
         with open_browser(address, profile) as tab:
-            tab.call("Emulation.setDeviceMetricsOverride", width=SIZE[0], height=SIZE[1],
+            tab.call("Emulation.setDeviceMetricsOverride", width=WIDE[0], height=WIDE[1],
                      deviceScaleFactor=1, mobile=False)
             yield tab
 
@@ -38,13 +38,12 @@ def click_as_the_drawer_opens(tab, point, pause, slowed):
 def a_rug_outlasts_a_crash_and_clicks_as_the_page_opens(address):
     with new_profile() as crashed:
         with open_browser(address, crashed) as tab:
-            tab.open("?remnant=drawer", {}, ready=".piece", size=SIZE)
-            point = in_window(tab, -6, 0.5)
+            point = open_afresh(tab, "?remnant=drawer").in_window(-6, 0.5)
             visit(tab, "")
 
             # At this pace Chromium has written localStorage to the disk once, and puts off the next time.
             for (start, end), pause in zip(SWIPES, [8, 0, 4]):
-                swipe(tab, start, end)
+                Table(tab).swipe(start, end)
                 time.sleep(pause)
             tab.wait_for(".ticket")
 

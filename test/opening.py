@@ -10,7 +10,7 @@ import sys
 
 sys.dont_write_bytecode = True
 from checking import expect, run_checks_in_a_tab
-from playing import ONE_DARN, SIZE, SWIPES, cuts, swipe, takings, visit
+from playing import ONE_DARN, SWIPES, Table, cuts, finish_the_darn, open_afresh, takings, visit
 
 # The page opens a database for each read or write, and closes it afterward.
 COUNT_IN_USE = """window.in_use = 0
@@ -70,12 +70,12 @@ def go_by_the_shelf(tab, remnant):
 
 def cut(tab):
     press(tab, "c")
-    swipe(tab, (-6, 0), (-6, 1))
+    Table(tab).swipe((-6, 0), (-6, 1))
 
 
 def carry(tab):
     press(tab, "m")
-    swipe(tab, (-5.5, 0.5), (-4.5, 0.5))
+    Table(tab).swipe((-5.5, 0.5), (-4.5, 0.5))
 
 
 STEPS = {
@@ -93,15 +93,15 @@ STEPS = {
 
 def stage_a_crash(tab, has_lost_all):
     """localStorage goes back to how it once was, as in a crash. Gives the work that has to come back."""
-    tab.open("", {}, ready=".piece", size=SIZE)
-    swipe(tab, *SWIPES[0])
+    table = open_afresh(tab)
+    table.swipe(*SWIPES[0])
     wait_for_the_databases(tab)
     stale = {} if has_lost_all else tab.run("() => ({ ...localStorage })")
     for start, end in SWIPES[1:]:
-        swipe(tab, start, end)
+        table.swipe(start, end)
     work = {"darn": cloth(tab)}
     go_by_the_shelf(tab, "drawer")
-    swipe(tab, (-7, 0), (-7, 4))
+    Table(tab).swipe((-7, 0), (-7, 4))
     work["drawer"] = cloth(tab)
     wait_for_the_databases(tab)
     tab.call("Page.navigate", url=tab.address + "icon.svg", until="Page.loadEventFired")
@@ -138,11 +138,10 @@ def no_early_step_costs_work_or_a_rug(tab):
 
 def the_game_is_played_whatever_storage_is_refused(tab):
     for script in [NO_STORAGE, NO_ANSWER, NO_DATABASE]:
-        tab.open("", {}, ready=".piece", size=SIZE)
+        open_afresh(tab)
         with each_page_running(tab, script):
             visit(tab, "")
-            for start, end in SWIPES:
-                swipe(tab, start, end)
+            finish_the_darn(Table(tab))
             tab.wait_for(".ticket")
 
     # The last of those still had localStorage.

@@ -3,23 +3,19 @@
 
 The cloth is compared, thread by thread, with a plain model that shares no code with the page.
 """
-import json
 import random
 import sys
 from collections import namedtuple
 
 sys.dont_write_bytecode = True
 from checking import expect, run_checks_in_a_tab
-from playing import SWIPES, cuts, swipe
+from playing import TALL, TURNS, WIDE, cuts, finish_the_darn, open_afresh, open_work, sketched_cells
 
 # One-Way Cloth reads differently backward, so no wrong way round looks like the right one.
-SKETCH = ["..cccc.", "bbbbbb.", "bbbbbb.", "bb..aaa", "bbbbbb.", "bbbbbb.", "b...bb."]
+CELLS = sketched_cells("..cccc. bbbbbb. bbbbbb. bb..aaa bbbbbb. bbbbbb. b...bb.")
 SIDE = 6
 THREADS = "tttttttttttccttt" "cccccccccccttccc" "mmmmmmmmmmmggmmm"
 YARNS = {"t": (0x7D, 0x4B, 0x86), "c": (0xF0, 0xE5, 0xCB), "m": (0x5D, 0x7A, 0x38), "g": (0xE3, 0xB2, 0x3C)}
-CELLS = {(x, y): letter for y, row in enumerate(SKETCH) for x, letter in enumerate(row) if letter != "."}
-TURNS = ["upright", "quarter", "half", "three_quarters"]
-WIDE, TALL = (1280, 800), (700, 1100)
 
 STITCHES, RED, BLUE = (0xFF, 0xFB, 0xE8), (0xFF, 0x6B, 0x5E), (0x6F, 0xE0, 0xFF)
 TRACE, MAT, CHALK = (0xFF, 0xFF, 0xFF), (0x1D, 0x28, 0x26), (0xFF, 0xC4, 0xEC)
@@ -40,6 +36,11 @@ class Placement(namedtuple("Placement", "quarters x y")):
         return Placement((self.quarters + 1) % 4, SIDE - 1 - self.y, self.x).turned_in_frame(quarters - 1)
 
 
+def whole(laid):
+    return dict.fromkeys("abc", laid)
+
+
+AT_HOME = whole(Placement(0, -9, 0))
 EACH_WAY_ROUND = [Placement(0, -9, 0), Placement(1, -3, 0), Placement(2, -3, 6), Placement(3, -9, 6)]
 SOLVED = {"a": Placement(0, -3, 2), "b": Placement(0, 0, -1), "c": Placement(0, 0, 2)}
 
@@ -58,42 +59,9 @@ ROUND_A = level(5, 1, 4) | upright(1, 5, 6) | upright(4, 5, 6)
 ROUND_C = level(2, 2, 6) | level(3, 2, 6) | upright(2, 2, 3)
 
 
-class Table:
-    """The page, opened on saved work in which each lettered piece lies as given."""
-
-    def __init__(self, tab, pieces, size=WIDE):
-        self.tab, self.pieces, self.is_tall = tab, pieces, size == TALL
-        lay = [[{"x": x, "y": y}, {"turn": TURNS[laid.quarters], "shift": {"x": laid.x, "y": laid.y}}]
-               for (x, y), letter in CELLS.items() for laid in [pieces[letter]]]
-        ledger = {"last_worked": "oneway", "drafts": {"oneway": {"lay": lay, "cuts": []}}, "rugs": {}}
-        tab.open("", {"tweed-ledger": json.dumps(ledger)}, ready=".piece", size=size)
-        self.settle()
-        self.frame = tab.box(".frame")
-
-    def settle(self):
-        self.tab.show_moment(5)
-
-    def in_window(self, x, y):
-        if self.is_tall:
-            x, y = SIDE - y, x
-        return self.frame["x"] + x / SIDE * self.frame["width"], self.frame["y"] + y / SIDE * self.frame["height"]
-
-    def colors(self, points):
-        return self.tab.colors([self.in_window(*point) for point in points])
-
-    def showing(self, color, lines):
-        """Those of the lines that have this color somewhere along their middles."""
-        lines, steps = sorted(lines), [0.2 + step / 100 for step in range(61)]
-        seen = self.colors([(ax + (bx - ax) * t, ay + (by - ay) * t) for (ax, ay), (bx, by) in lines for t in steps])
-        return {lines[at // len(steps)] for at, found in enumerate(seen) if is_near(found, color)}
-
-    def mouse(self, event, x, y):
-        self.tab.mouse(event, self.in_window(x, y))
-
-    def swipe(self, start, end):
-        self.mouse("mousePressed", *start)
-        self.mouse("mouseMoved", *end)
-        self.mouse("mouseReleased", *end)
+def open_pieces(tab, pieces, size=WIDE):
+    """Opens the page on saved work in which each lettered piece lies as given."""
+    return open_work(tab, "oneway", {cell: pieces[letter] for cell, letter in CELLS.items()}, size=size)
 
 
 def is_near(a, b, within=12):
@@ -120,50 +88,58 @@ def crossings(pieces, margin, letters="abc"):
     ]
 
 
-def count_wrong_threads(table, margin):
-    woven_here = crossings(table.pieces, margin)
+def count_wrong_threads(table, pieces, margin):
+    woven_here = crossings(pieces, margin)
     seen = table.colors([point for point, _ in woven_here])
     return sum(not is_near(color, wanted) for color, (_, wanted) in zip(seen, woven_here))
 
 
-def count_wrong_tassels(table):
+def count_wrong_tassels(table, pieces):
     """Every other upright thread runs on past the top and the bottom of the rug."""
-    laid, threads = table.pieces["b"], range(1, 16 * SIDE, 2)
+    laid, threads = pieces["b"], range(1, 16 * SIDE, 2)
     numbers = [16 * laid.x + 15 - at if laid.quarters in (1, 2) else at - 16 * laid.x for at in threads]
     wanted = [YARNS[THREADS[number % len(THREADS)]] for number in numbers]
     seen = table.colors([(at / 16, y) for y in [-0.1, SIDE + 0.1] for at in threads])
     return sum(not is_near(color, yarn) for color, yarn in zip(seen, wanted * 2))
 
 
+def showing(table, color, lines):
+    """Those of the lines that have this color somewhere along their middles."""
+    lines, steps = sorted(lines), [0.2 + step / 100 for step in range(61)]
+    seen = table.colors([(ax + (bx - ax) * t, ay + (by - ay) * t) for (ax, ay), (bx, by) in lines for t in steps])
+    return {lines[at // len(steps)] for at, found in enumerate(seen) if is_near(found, color)}
+
+
 def expect_lines(table, what, color, wanted, among=LINES):
-    seen = table.showing(color, among)
+    seen = showing(table, color, among)
     expect(seen == wanted, f"{what}: not seen on {sorted(wanted - seen)}, and wrongly seen on {sorted(seen - wanted)}")
 
 
 def a_piece_shows_its_own_threads_face_up_at_each_turn(tab):
     for size in [WIDE, TALL]:
         for laid in EACH_WAY_ROUND:
-            wrong = count_wrong_threads(Table(tab, dict.fromkeys("abc", laid), size), margin=2)
+            wrong = count_wrong_threads(open_pieces(tab, whole(laid), size), whole(laid), margin=2)
             expect(wrong == 0, f"{wrong} crossings are wrong for {laid}, in a window of {size}")
 
 
 def a_finished_rug_is_the_players_cloth_with_no_seam_in_sight(tab):
     for quarters in range(4):
-        table = Table(tab, {letter: laid.turned_in_frame(quarters) for letter, laid in SOLVED.items()})
-        wrong = count_wrong_threads(table, margin=0)
+        rug = {letter: laid.turned_in_frame(quarters) for letter, laid in SOLVED.items()}
+        table = open_pieces(tab, rug)
+        wrong = count_wrong_threads(table, rug, margin=0)
         expect(wrong == 0, f"{wrong} crossings are wrong in the {TURNS[quarters]} rug")
-        expect(count_wrong_tassels(table) == 0, f"the {TURNS[quarters]} rug hasn't its own fringe")
+        expect(count_wrong_tassels(table, rug) == 0, f"the {TURNS[quarters]} rug hasn't its own fringe")
 
 
 def each_seam_shows_its_own_mark(tab):
     # One patch is right, and the other has had a half turn.
-    table = Table(tab, {**SOLVED, "c": Placement(2, 7, 2)})
+    table = open_pieces(tab, {**SOLVED, "c": Placement(2, 7, 2)})
     expect_lines(table, "stitches", STITCHES, ROUND_A)
     expect_lines(table, "red zigzags", RED, ROUND_C)
     expect_lines(table, "blue dots", BLUE, set())
 
     # Now it stands on end, with one cell in the gap and three on top of the large piece.
-    table = Table(tab, {**SOLVED, "c": Placement(1, 2, -1)})
+    table = open_pieces(tab, {**SOLVED, "c": Placement(1, 2, -1)})
     expect_lines(table, "stitches", STITCHES, ROUND_A - level(5, 2, 3))
     expect_lines(table, "blue dots", BLUE, upright(2, 2, 3))
     middles = {(x, y): ((x, y + 0.375), (x + 1, y + 0.375)) for x, y in SQUARES}
@@ -172,11 +148,10 @@ def each_seam_shows_its_own_mark(tab):
 
 
 def the_seams_fade_once_the_last_piece_is_let_go(tab):
-    table = Table(tab, {**SOLVED, "a": Placement(0, -9, 2)})
+    table = open_pieces(tab, {**SOLVED, "a": Placement(0, -9, 2)})
     table.mouse("mousePressed", -4.5, 5.5)
     table.mouse("mouseMoved", 1.5, 5.5)
-    table.pieces = SOLVED
-    table.settle()
+    tab.settle()
     expect_lines(table, "stitches while it's held", STITCHES, ROUND_A | ROUND_C)
 
     table.mouse("mouseReleased", 1.5, 5.5)
@@ -184,35 +159,35 @@ def the_seams_fade_once_the_last_piece_is_let_go(tab):
     expect_lines(table, "stitches as it's let go", STITCHES, ROUND_A | ROUND_C)
     tab.show_moment(1.1)
     expect_lines(table, "stitches at full strength partway", STITCHES, set())
-    expect(count_wrong_threads(table, margin=0) > 0, "the seams vanished, and didn't fade")
+    expect(count_wrong_threads(table, SOLVED, margin=0) > 0, "the seams vanished, and didn't fade")
     tab.show_moment(2.5)
-    expect(count_wrong_threads(table, margin=0) == 0, "the seams are still in sight")
-    expect(count_wrong_tassels(table) == 0, "the fringe isn't in sight")
+    expect(count_wrong_threads(table, SOLVED, margin=0) == 0, "the seams are still in sight")
+    expect(count_wrong_tassels(table, SOLVED) == 0, "the fringe isn't in sight")
     tag = tab.box(".ticket .price")
     expect(is_near(tab.colors([(tag["x"] - 30, tag["y"] + 30)])[0], TAG, within=20), "the price tag isn't in sight")
 
     tab.click("Show the seams")
-    table.settle()
+    tab.settle()
     expect_lines(table, "stitches that were asked for", STITCHES, ROUND_A | ROUND_C)
 
 
 def an_unpicked_rug_shows_its_stitches_until_it_is_sewn_up(tab):
-    table = Table(tab, SOLVED)
+    table = open_pieces(tab, SOLVED)
     tab.click("Unpick")
-    table.settle()
+    tab.settle()
     expect_lines(table, "stitches of the unpicked rug", STITCHES, ROUND_A | ROUND_C)
     tab.click("Sew it up")
-    table.settle()
-    expect(count_wrong_threads(table, margin=0) == 0, "the seams are still in sight")
+    tab.settle()
+    expect(count_wrong_threads(table, SOLVED, margin=0) == 0, "the seams are still in sight")
 
 
 def the_frame_is_chalked_on_the_mat(tab):
     sides = level(0, 0, SIDE) | level(SIDE, 0, SIDE) | upright(0, 0, SIDE) | upright(SIDE, 0, SIDE)
-    expect_lines(Table(tab, dict.fromkeys("abc", Placement(0, -9, 0))), "the frame", FRAME, sides, sides | LINES)
+    expect_lines(open_pieces(tab, AT_HOME), "the frame", FRAME, sides, sides | LINES)
 
 
 def a_cut_is_seen_as_it_is_chalked_traced_and_made(tab):
-    table = Table(tab, dict.fromkeys("abc", Placement(0, -9, 0)))
+    table = open_pieces(tab, AT_HOME)
     cut, untouched = upright(-7, 1, 2), upright(-5, 5, 6)
     joins = level(3, -5, -3) | level(4, -5, -3) | level(1, -7, -3)
     among = joins | cut | untouched
@@ -227,13 +202,12 @@ def a_cut_is_seen_as_it_is_chalked_traced_and_made(tab):
 
 
 def a_bare_square_faintly_shows_the_threads_of_the_finished_rug(tab):
-    at_home = dict.fromkeys("abc", Placement(0, -9, 0))
     for quarters, size in enumerate([WIDE, WIDE, WIDE, TALL]):
         rug = {letter: laid.turned_in_frame(quarters) for letter, laid in SOLVED.items()}
         needed = crossings(rug, margin=3, letters="bc")
         points = [point for point, _ in needed]
-        ground = Table(tab, at_home, size).colors(points)
-        seen = Table(tab, {**at_home, "a": rug["a"]}, size).colors(points)
+        ground = open_pieces(tab, AT_HOME, size).colors(points)
+        seen = open_pieces(tab, {**AT_HOME, "a": rug["a"]}, size).colors(points)
         wrong = sum(not is_near(color, [0.3 * a + 0.7 * b for a, b in zip(yarn, under)], within=5)
                     for color, (_, yarn), under in zip(seen, needed, ground))
         expect(wrong == 0, f"{wrong} crossings are wrong round a patch that's {TURNS[quarters]}")
@@ -241,9 +215,9 @@ def a_bare_square_faintly_shows_the_threads_of_the_finished_rug(tab):
 
 def from_here_is_seen_to_chalk_a_cut_on_the_frames_own_line(tab):
     # The last patch is still joined to the large piece, and hangs over the top of the frame.
-    table = Table(tab, {**SOLVED, "c": SOLVED["b"]})
+    table = open_pieces(tab, {**SOLVED, "c": SOLVED["b"]})
     tab.click("From here")
-    table.settle()
+    tab.settle()
     piece = level(-1, 2, 6) | level(0, 2, 6) | upright(2, -1, 0) | upright(6, -1, 0)
     place = ROUND_C | upright(6, 2, 3)
     expect_lines(table, "chalk", CHALK, piece | place, among=piece | place | LINES | level(0, 0, SIDE))
@@ -251,19 +225,19 @@ def from_here_is_seen_to_chalk_a_cut_on_the_frames_own_line(tab):
 
 
 def hint_is_seen_to_chalk_that_cut_too(tab):
-    table = Table(tab, {**SOLVED, "c": SOLVED["b"]})
+    table = open_pieces(tab, {**SOLVED, "c": SOLVED["b"]})
     for label in ["Hint", "Next hint"]:
         tab.click(label)
-    table.settle()
+    tab.settle()
     expect_lines(table, "chalk", CHALK, level(0, 2, 6), among=level(0, 0, SIDE))
     expect_lines(table, "the frame", FRAME, set(), among=level(0, 2, 6))
 
 
 def the_cloth_lies_still_as_a_piece_comes_free(tab):
-    table = Table(tab, dict.fromkeys("abc", Placement(0, -9, 0)))
+    table = open_pieces(tab, AT_HOME)
     table.swipe((-9, 2), (-2, 2))
     tab.show_moment(0)
-    wrong = count_wrong_threads(table, margin=2)
+    wrong = count_wrong_threads(table, AT_HOME, margin=2)
     expect(wrong == 0, f"{wrong} crossings have jumped")
 
 
@@ -272,7 +246,7 @@ def no_cut_mend_undo_or_redo_is_seen_to_move_the_cloth(tab):
         boxes = "() => [...document.querySelectorAll('.cloth')].map(it => it.getBoundingClientRect().toJSON())"
         tab.show_moment(0)
         at_once = tab.run(boxes)
-        table.settle()
+        tab.settle()
         expect((len(at_once) == 1) == is_whole, f"{what} along {line} did nothing to {laid}")
         expect(at_once == tab.run(boxes), f"{what} along {line} jogged {laid}")
 
@@ -280,7 +254,7 @@ def no_cut_mend_undo_or_redo_is_seen_to_move_the_cloth(tab):
     for laid in EACH_WAY_ROUND:
         x, y = chance.randint(-8, -4), chance.randint(1, 6)
         for line in [((x, 0), (x, 7)), ((-9, y), (-2, y))]:
-            table = Table(tab, dict.fromkeys("abc", laid))
+            table = open_pieces(tab, whole(laid))
             table.swipe(*line)
             expect_still("a cut", is_whole=False)
             tab.click("Undo")
@@ -293,28 +267,27 @@ def no_cut_mend_undo_or_redo_is_seen_to_move_the_cloth(tab):
 
 
 def whatever_the_tab_key_reaches_shows_that_it_has_the_focus(tab):
-    table = Table(tab, dict.fromkeys("abc", Placement(0, -9, 0)))
+    open_pieces(tab, AT_HOME)
     focused = """() => [document.activeElement].filter(it => it != document.body)
       .map(it => [it.id || it.textContent, it.getBoundingClientRect().toJSON()])"""
     is_marked = {}
     for _ in range(10):
         before = [(name, box, tab.picture(box, margin=4)) for name, box in tab.run(focused)]
         tab.press_tab()
-        table.settle()
+        tab.settle()
         for name, box, picture in before:
             is_marked[name] = tab.picture(box, margin=4) != picture
     expect("table" in is_marked and all(is_marked.values()), f"which are marked: {is_marked}")
 
 
 def a_click_on_the_mat_presses_nothing_until_the_tag_shows(tab):
-    tab.open("", {}, ready=".piece", size=WIDE)
-    for start, end in SWIPES:
-        swipe(tab, start, end)
+    table = open_afresh(tab)
+    finish_the_darn(table)
     tab.show_moment(0.4)
-    swipe(tab, (-6.5, 3.8), (-6.5, 3.8))
+    table.swipe((-6.5, 3.8), (-6.5, 3.8))
     tab.show_moment(2.4)
     expect(tab.run("() => document.querySelector('.ticket .price')?.innerText") == "£75", "the early click undid the rug")
-    swipe(tab, (-6.5, 3.8), (-6.5, 3.8))
+    table.swipe((-6.5, 3.8), (-6.5, 3.8))
     expect(not cuts(tab), "the later click missed Cut it again")
 
 
@@ -340,7 +313,7 @@ def a_control_answers_just_when_it_can_be_seen(tab):
             expect(is_tag_seen == (has_tag and seconds > 0.9), f"{seconds} s after {what}, the tag is early or late")
 
     for size in [WIDE, TALL]:
-        Table(tab, {**SOLVED, "a": Placement(0, -9, 2)}, size).swipe((-4.5, 5.5), (1.5, 5.5))
+        open_pieces(tab, {**SOLVED, "a": Placement(0, -9, 2)}, size).swipe((-4.5, 5.5), (1.5, 5.5))
         expect_no_unseen_control("the last piece")
         for button, has_tag in [("Unpick", False), ("Sew it up", True), ("Undo", False), ("Redo", True)]:
             tab.click(button)

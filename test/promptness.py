@@ -1,11 +1,11 @@
 #!/usr/bin/env python3
 """Checks that "From here" answers within a second in the built site, where it has most to do."""
-import json
 import sys
 
 sys.dont_write_bytecode = True
 from browser import FIND_CONTROL
 from checking import expect, run_checks_in_a_tab
+from playing import neighbors, open_work, sketched_cells
 
 # The Laird's Rug has the longest repeat. The Long Stair is as large, and has the most places to try.
 LAIRD = ".ccc.aaaa. .ccccaaaaa ccc..aaaaa ccc..aaab. ccccbaaab. .bbbbbbbb. .bbbbbbbb. .bbbbbbbb."
@@ -37,24 +37,18 @@ TIME_A_PRESS = """async () => {
 }"""
 
 
-def saved(remnant, sketch, laid, shift, is_cut):
-    def point(x, y):
-        return {"x": x, "y": y}
-
-    cells = [(x, y) for y, row in enumerate(sketch.split()) for x, letter in enumerate(row) if letter != "."]
-    lay = [[point(*cell), {"turn": "upright", "shift": point(*(shift if cell in laid else HOME))}] for cell in cells]
-    cuts = [{"first": point(x, y), "second": point(*other)} for x, y in cells
-            for other, is_below in [((x + 1, y), False), ((x, y + 1), True)]
-            if other in cells and is_cut(x, y, is_below)]
-    return json.dumps({"last_worked": remnant, "drafts": {remnant: {"lay": lay, "cuts": cuts}}, "rugs": {}})
+def open_start(tab, remnant, sketch, laid, shift, is_cut):
+    cells = sketched_cells(sketch)
+    lay = {cell: (0, *(shift if cell in laid else HOME)) for cell in cells}
+    open_work(tab, remnant, lay, cuts=[((x, y), other) for (x, y), other in neighbors(cells) if is_cut(x, y, other[1] > y)])
+    tab.wait_for(".needed")
 
 
 def from_here_answers_within_a_second(tab):
     slowest = 0
     for start in STARTS:
         for cutting, is_cut in CUTTINGS.items():
-            tab.open("", {"tweed-ledger": saved(*start, is_cut)}, ready=".needed", size=(1280, 800))
-            tab.draw()
+            open_start(tab, *start, is_cut)
             taken = tab.run(TIME_A_PRESS)
             print(f"{start[0]}, {len(start[2])} laid and the rest {cutting}: {taken:.0f} ms")
             slowest = max(slowest, taken)
