@@ -5,44 +5,19 @@ The cloth is compared, thread by thread, with a plain model that shares no code 
 """
 import random
 import sys
-from collections import namedtuple
 
 sys.dont_write_bytecode = True
 from checking import expect, run_checks_in_a_tab
-from playing import TALL, TURNS, WIDE, cuts, finish_the_darn, open_afresh, open_work, sketched_cells
+from one_way import AT_HOME, CELLS, EACH_WAY_ROUND, SIDE, SOLVED, Placement, open_pieces, whole
+from playing import TALL, TURNS, WIDE
 
 # One-Way Cloth reads differently backward, so no wrong way round looks like the right one.
-CELLS = sketched_cells("..cccc. bbbbbb. bbbbbb. bb..aaa bbbbbb. bbbbbb. b...bb.")
-SIDE = 6
 THREADS = "tttttttttttccttt" "cccccccccccttccc" "mmmmmmmmmmmggmmm"
 YARNS = {"t": (0x7D, 0x4B, 0x86), "c": (0xF0, 0xE5, 0xCB), "m": (0x5D, 0x7A, 0x38), "g": (0xE3, 0xB2, 0x3C)}
 
 STITCHES, RED, BLUE = (0xFF, 0xFB, 0xE8), (0xFF, 0x6B, 0x5E), (0x6F, 0xE0, 0xFF)
 TRACE, MAT, CHALK = (0xFF, 0xFF, 0xFF), (0x1D, 0x28, 0x26), (0xFF, 0xC4, 0xEC)
 FRAME, TAG = (0xF3, 0xEC, 0xD9), (0xEC, 0xD7, 0xA7)
-
-
-class Placement(namedtuple("Placement", "quarters x y")):
-    """Turned clockwise about the middle of the cloth's first cell, and then slid."""
-
-    def lay(self, x, y):
-        for _ in range(self.quarters):
-            x, y = 1 - y, x
-        return x + self.x, y + self.y
-
-    def turned_in_frame(self, quarters):
-        if quarters == 0:
-            return self
-        return Placement((self.quarters + 1) % 4, SIDE - 1 - self.y, self.x).turned_in_frame(quarters - 1)
-
-
-def whole(laid):
-    return dict.fromkeys("abc", laid)
-
-
-AT_HOME = whole(Placement(0, -9, 0))
-EACH_WAY_ROUND = [Placement(0, -9, 0), Placement(1, -3, 0), Placement(2, -3, 6), Placement(3, -9, 6)]
-SOLVED = {"a": Placement(0, -3, 2), "b": Placement(0, 0, -1), "c": Placement(0, 0, 2)}
 
 
 def level(y, start, end):
@@ -57,11 +32,6 @@ SQUARES = {(x, y) for x in range(SIDE) for y in range(SIDE)}
 LINES = {line for at in range(1, SIDE) for line in level(at, 0, SIDE) | upright(at, 0, SIDE)}
 ROUND_A = level(5, 1, 4) | upright(1, 5, 6) | upright(4, 5, 6)
 ROUND_C = level(2, 2, 6) | level(3, 2, 6) | upright(2, 2, 3)
-
-
-def open_pieces(tab, pieces, size=WIDE):
-    """Opens the page on saved work in which each lettered piece lies as given."""
-    return open_work(tab, "oneway", {cell: pieces[letter] for cell, letter in CELLS.items()}, size=size)
 
 
 def is_near(a, b, within=12):
@@ -280,48 +250,6 @@ def whatever_the_tab_key_reaches_shows_that_it_has_the_focus(tab):
     expect("table" in is_marked and all(is_marked.values()), f"which are marked: {is_marked}")
 
 
-def a_click_on_the_mat_presses_nothing_until_the_tag_shows(tab):
-    table = open_afresh(tab)
-    finish_the_darn(table)
-    tab.show_moment(0.4)
-    table.swipe((-6.5, 3.8), (-6.5, 3.8))
-    tab.show_moment(2.4)
-    expect(tab.run("() => document.querySelector('.ticket .price')?.innerText") == "£75", "the early click undid the rug")
-    table.swipe((-6.5, 3.8), (-6.5, 3.8))
-    expect(not cuts(tab), "the later click missed Cut it again")
-
-
-# For each control that's on: its name, whether any of it is drawn, and whether the pointer and the
-# keyboard can get at it.
-CONTROLS = """() => [...document.querySelectorAll("a, :is(button, input):enabled, label, [tabindex]")].map(it => {
-  const box = it.getBoundingClientRect(), field = it.control ?? it
-  const under = document.elementFromPoint(box.x + box.width / 2, box.y + box.height / 2)
-  field.focus()
-  return [it.id || it.textContent || it.type, it.checkVisibility({ opacityProperty: true, visibilityProperty: true }),
-          it.contains(under), document.activeElement == field]
-})"""
-
-
-def a_control_answers_just_when_it_can_be_seen(tab):
-    def expect_no_unseen_control(what, has_tag=True):
-        for seconds in [0, 0.3, 0.6, 0.89, 0.91, 1.2, 5]:
-            tab.show_moment(seconds)
-            controls = tab.run(CONTROLS)
-            wrong = [name for name, is_seen, *answers in controls if answers != [is_seen, is_seen]]
-            expect(not wrong, f"{seconds} s after {what}, {wrong} answer unseen, or are seen and don't")
-            is_tag_seen = any(name == "Cut it again" and is_seen for name, is_seen, *_ in controls)
-            expect(is_tag_seen == (has_tag and seconds > 0.9), f"{seconds} s after {what}, the tag is early or late")
-
-    for size in [WIDE, TALL]:
-        open_pieces(tab, {**SOLVED, "a": Placement(0, -9, 2)}, size).swipe((-4.5, 5.5), (1.5, 5.5))
-        expect_no_unseen_control("the last piece")
-        for button, has_tag in [("Unpick", False), ("Sew it up", True), ("Undo", False), ("Redo", True)]:
-            tab.click(button)
-            expect_no_unseen_control(button, has_tag)
-        tab.open("", tab.run("() => ({ ...localStorage })"), ready=".ticket", size=size)
-        expect_no_unseen_control("opening a rug")
-
-
 CHECKS = [
     a_piece_shows_its_own_threads_face_up_at_each_turn,
     a_finished_rug_is_the_players_cloth_with_no_seam_in_sight,
@@ -336,8 +264,6 @@ CHECKS = [
     the_cloth_lies_still_as_a_piece_comes_free,
     no_cut_mend_undo_or_redo_is_seen_to_move_the_cloth,
     whatever_the_tab_key_reaches_shows_that_it_has_the_focus,
-    a_click_on_the_mat_presses_nothing_until_the_tag_shows,
-    a_control_answers_just_when_it_can_be_seen,
 ]
 
 

@@ -166,7 +166,7 @@ fn wasteful() -> Puzzle {
 expect verdict(wasteful(), 2) == "Only 2 pieces. You’ve beaten the mill’s own cutter."
 expect wasteful().price(2) == 101
 
-// Page tests skip an animation to its end, so a script checks that the tag doesn't wait.
+// Page tests skip an animation to its end, so test/tag.py checks that the tag doesn't wait.
 test "with less motion, the tag can be pressed as soon as the rug is sewn" {
   tab = open_tab("/")
   tab.set_reduced_motion(true)
