@@ -44,6 +44,11 @@ pub fn swipe(tab: BrowserTab, points: [(F64, F64)]) {
   tab.pointer_up()
 }
 
+pub fn tap_turn_with_a_second_finger(tab: BrowserTab) {
+  tab.finger_down("Turn", 10.0, 10.0, finger: 2)
+  tab.finger_up(finger: 2)
+}
+
 // The number of pieces, the target and the price.
 pub fn figures(tab: BrowserTab) -> List<Text> { tab.texts(css("main > header dd")) }
 

@@ -2,7 +2,7 @@
 import test_tabs { BrowserTab, css, open_tab, wait }
 import ./helpers {
   advice, caption, cut_the_corner, figures, frame_the_body, go_to, hold, lay_the_strip_and_patch,
-  patterned, press_all, price_tag, span, swipe,
+  patterned, press_all, price_tag, span, swipe, tap_turn_with_a_second_finger,
 }
 
 with test_tabs
@@ -99,8 +99,7 @@ test "the Turn button turns a shift once for each press, whatever holds the clot
   match each("a finger", "the keys", "the mouse") {
     "a finger" => {
       tab.finger_down(css("#table"), 2.5, 1.5)
-      tab.finger_down("Turn", 10.0, 10.0, finger: 2)
-      tab.finger_up(finger: 2)
+      tap_turn_with_a_second_finger(tab)
       tab.finger_move(css("#table"), 3.5, 2.5)
       tab.finger_up()
     }

@@ -1,6 +1,7 @@
 import test_tabs { BrowserTab, css, open_tab }
 import ./helpers {
   caption, cloth_shown, cut_the_corner, figures, frame_the_body, press_all, span, swipe,
+  tap_turn_with_a_second_finger,
 }
 
 with test_tabs
@@ -94,11 +95,6 @@ test "Start over gives up a drag, so Undo brings the cloth back to where it lay 
   expect figures(tab)[0] == "1" and span(tab, 0) == [-9, 0, 7, 5]
   tab.click("Undo")
   expect figures(tab)[0] == "2" and span(tab, 0) == [-9, 0, 5, 5]
-}
-
-fn tap_turn_with_a_second_finger(tab: BrowserTab) {
-  tab.finger_down("Turn", 10.0, 10.0, finger: 2)
-  tab.finger_up(finger: 2)
 }
 
 test "a second finger on Turn turns a shift, but not one piece that's being carried" {
